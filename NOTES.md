@@ -1,0 +1,16 @@
+# Notes
+
+## Open questions
+- **How many options is "a small set"?** Up to 16, which makes 65,536 editions. A condition takes a bit for each edition, so every further option would double its memory. More are refused.
+- **What if a scope leaves out the edition that's being edited?** SPEC.md has the user name the *other* configurations, so the edited one is always in scope. The cases of a scope say so: `:only_here`, `:here_and(condition)` and `:everywhere`.
+- **May an item be moved in only some of the editions that have it?** No. Those editions could then disagree with the rest about the order, so such a move is refused, even where no pair of items would in fact disagree. Removing the item there and inserting a new one is allowed.
+- **Is an item that's replaced in some editions still one item?** Yes, with a value for each group of editions. So a warning that's inserted before "14 Nm" also comes before the "10 ft-lb" that it replaced, and removing one everywhere removes the other.
+
+## Rules that must always hold
+1. An edit never changes an edition outside its stated scope, and an edit that's refused changes nothing.
+2. The edition that I edit changes just as an ordinary list would, and the same edit reaches every edition in its scope.
+3. Two items appear in the same relative order in every edition that has both.
+4. A translated position leads to the same item, or says that the other edition lacks it.
+5. An item that no edition has any more is removed.
+6. Equivalent conditions are stored once, and one that no item uses isn't stored.
+7. No edition is shorter than the one that's reported as shortest, or longer than the longest.
