@@ -1,0 +1,128 @@
+// A set of editions, by their numbers. It's the truth table of a condition, so two conditions are
+// equivalent exactly when their sets are equal.
+//
+// The bitset library has the same layout, but its sets can't be a Map's keys.
+
+// Bit b of word w stands for edition 64 * w + b. Without trailing zeros, a set has just one form.
+pub type EditionSet { words: List<u64> }
+  claim @words.size == 0 or @words[@words.size - 1] != 0
+
+pub fn EditionSet.empty() -> EditionSet {
+  claim every edition: Size { not result.has(edition) }
+
+  EditionSet { words: [] }
+}
+
+// Returns the set that has only this edition.
+pub fn EditionSet.only(edition: Size) -> EditionSet {
+  claim every other: Size { result.has(other) == (other == edition) }
+
+  var words = List.filled(edition / 64, u64(0))
+  words.push(u64(1) << (edition % 64))
+  EditionSet { words }
+}
+
+// Returns the set of all the editions whose numbers are below `count`.
+pub fn EditionSet.below(count: Size) -> EditionSet {
+  claim every edition: Size { result.has(edition) == (edition < count) }
+
+  var words = List.filled(count / 64, u64.max_value())
+  if count % 64 > 0 { words.push((u64(1) << (count % 64)) - 1) }
+  EditionSet { words }
+}
+
+pub fn EditionSet.has(self, edition: Size) -> Bool { is_bit_set(@word(edition / 64), edition % 64) }
+
+pub fn EditionSet.is_empty(self) -> Bool {
+  claim result == every edition: Size { not @has(edition) }
+
+  proof has_a_member(self)
+  @words.is_empty()
+}
+
+pub fn EditionSet.union(self, other: EditionSet) -> EditionSet {
+  claim every edition: Size { result.has(edition) == (@has(edition) or other.has(edition)) }
+
+  trimmed(List.filled_by(max(@words.size, other.words.size), at => @word(at) | other.word(at)))
+}
+
+pub fn EditionSet.intersection(self, other: EditionSet) -> EditionSet {
+  claim every edition: Size {
+    result.has(edition) == (@has(edition) and other.has(edition))
+  }
+
+  trimmed(List.filled_by(@words.size, at => @word(at) & other.word(at)))
+}
+
+pub fn EditionSet.difference(self, other: EditionSet) -> EditionSet {
+  claim every edition: Size {
+    result.has(edition) == (@has(edition) and not other.has(edition))
+  }
+
+  trimmed(List.filled_by(@words.size, at => @word(at) & ~other.word(at)))
+}
+
+// The words past the end are the zeros that were trimmed.
+fn EditionSet.word(self, at: Size) -> u64 {
+  if at < @words.size { @words[at] } else { 0 }
+}
+
+fn is_bit_set(word: u64, bit: Int) -> Bool {
+  require 0 <= bit < 64
+
+  (word >> bit) & 1 == 1
+}
+
+fn trimmed(take words: List<u64>) -> EditionSet {
+  claim every at: Size {
+    result.word(at) == if at < old words.size { (old words)[at] } else { 0 }
+  }
+
+  last = words.find_last_where(word => word != 0) else return EditionSet.empty()
+  words.truncate(last + 1)
+  EditionSet { words }
+}
+
+// Conditions that hold in the same editions are equal, however they were made.
+pub proof fn equivalent_sets_are_equal(a: EditionSet, b: EditionSet) {
+  require every edition: Size { a.has(edition) == b.has(edition) }
+  claim a == b
+
+  prove every at in 0..max(a.words.size, b.words.size) { a.word(at) == b.word(at) } by {
+    words_agree(a, b, at)
+  }
+
+  prove a.words.size == b.words.size by {
+    if a.words.size > 0 { words_agree(a, b, a.words.size - 1) }
+    if b.words.size > 0 { words_agree(a, b, b.words.size - 1) }
+  }
+}
+
+// If two words differed, then so would the sets, at the lowest bit that differs.
+proof fn words_agree(a: EditionSet, b: EditionSet, at: Size) {
+  require at < max(a.words.size, b.words.size)
+  require every edition: Size { a.has(edition) == b.has(edition) }
+  claim a.word(at) == b.word(at)
+
+  if a.word(at) != b.word(at) {
+    bit = first_difference(a.word(at), b.word(at))
+    prove a.has(64 * at + bit) != b.has(64 * at + bit)
+  }
+}
+
+proof fn has_a_member(set: EditionSet) {
+  claim set.words.size == 0 or any edition: Size { set.has(edition) }
+
+  if set.words.size > 0 {
+    at = set.words.size - 1
+    prove set.has(64 * at + first_difference(set.words[at], 0))
+  }
+}
+
+spec fn first_difference(a: u64, b: u64) -> Int {
+  claim if a != b {
+    0 <= result < 64 and is_bit_set(a, result) != is_bit_set(b, result)
+  }
+
+  (a ^ b).trailing_zeros()
+}
