@@ -7,6 +7,8 @@
 pub type EditionSet { words: List<u64> }
   claim @words.size == 0 or @words[@words.size - 1] != 0
 
+pub EditionSet is Equal
+
 pub fn EditionSet.empty() -> EditionSet {
   claim every edition: Size { not result.has(edition) }
 
@@ -29,6 +31,35 @@ pub fn EditionSet.below(count: Size) -> EditionSet {
   var words = List.filled(count / 64, u64.max_value())
   if count % 64 > 0 { words.push((u64(1) << (count % 64)) - 1) }
   EditionSet { words }
+}
+
+// Returns the set of the editions below `count` whose numbers have this bit set.
+pub fn EditionSet.with_bit(bit: Int, count: Size) -> EditionSet {
+  require 0 <= bit < 64
+  claim every edition: Size {
+    result.has(edition) == (edition < count and (edition >> bit) & 1 == 1)
+  }
+
+  striped = trimmed(List.filled_by(count.ceil_div(64), at => stripes(bit, at)))
+  striped.intersection(EditionSet.below(count))
+}
+
+// Returns word number `at` of the endless set of numbers that have this bit set.
+fn stripes(bit: Int, at: Size) -> u64 {
+  require 0 <= bit < 64
+  claim every offset in 0..64 {
+    is_bit_set(result, offset) == (((64 * at + offset) >> bit) & 1 == 1)
+  }
+
+  match bit {
+    0 => 0xaaaa_aaaa_aaaa_aaaa
+    1 => 0xcccc_cccc_cccc_cccc
+    2 => 0xf0f0_f0f0_f0f0_f0f0
+    3 => 0xff00_ff00_ff00_ff00
+    4 => 0xffff_0000_ffff_0000
+    5 => 0xffff_ffff_0000_0000
+    else => if (at >> (bit - 6)) & 1 == 1 { u64.max_value() } else { 0 }
+  }
 }
 
 pub fn EditionSet.has(self, edition: Size) -> Bool { is_bit_set(@word(edition / 64), edition % 64) }
