@@ -1,4 +1,7 @@
 // Yes-or-no options, the configurations that set them, and conditions over them.
+
+part condition_parser
+
 import ./edition_set { EditionSet }
 
 // A condition takes a bit for each configuration, which comes to 8 KB with this many options.
@@ -10,9 +13,9 @@ OptionError is Shown {
   fn text(self) -> Text {
     match self {
       :too_many(count) => "there are {count} options, and the most is {max_options}"
-      :bad_name(name) => "\"{name}\" can't be an option's name"
-      :repeated(name) => "two options are named \"{name}\""
-      :unknown(name) => "no option is named \"{name}\""
+      :bad_name(name) => "`{name}` can't be an option's name"
+      :repeated(name) => "two options are named `{name}`"
+      :unknown(name) => "no option is named `{name}`"
     }
   }
 }

@@ -56,3 +56,48 @@ test "only one configuration meets its exact condition" {
   chosen = options.configuration(["o1", "o6"])
   expect options.configurations().filter(c => c.meets(chosen.exactly())) == [chosen]
 }
+
+test "not binds tighter than and, which binds tighter than or" {
+  options = Options.new(["a", "b", "c"])
+  (a, b, c) = (options.on("a"), options.on("b"), options.on("c"))
+  expect options.condition("not a and b or c") == a.negated().and_also(b).or_else(c)
+  expect options.condition("a or b and c") == a.or_else(b.and_also(c))
+  expect options.condition(" not(a or\nb)and c ") == a.or_else(b).negated().and_also(c)
+  expect options.condition("not not a") == a
+  expect options.condition("always") == options.always()
+  expect not options.condition("never").can_be_met()
+}
+
+test "a name may begin like a keyword" {
+  name = each("notes", "orçado", "and-more", "always_on", "2nd")
+  options = Options.new([name])
+  expect options.condition("not {name} or never") == options.on(name).negated()
+}
+
+fn refusal(text: Str) -> Text {
+  options = Options.new(["pro", "metric"]) catch e { panic("{e}") }
+  _ = options.condition(text) catch e {
+    return match e {
+      scan.ParseError(error) => "{error.column}: {error.message}"
+      TooDeep(_) => "too deep"
+    }
+  }
+
+  "accepted"
+}
+
+test refusal {
+  ""              => "1: expected an option"
+  "pro and"       => "8: expected an option"
+  "pro and or"    => "9: expected an option"
+  "pro or metrik" => "8: no option is named `metrik`"
+  "pro metric"    => "5: expected `and` or `or`"
+  "pro)"          => "4: expected `and` or `or`"
+  "(pro"          => "5: expected `)`"
+}
+
+test "deep parentheses are refused, and long chains aren't" {
+  expect refusal("(".repeat(200) + "pro" + ")".repeat(200)) == "accepted"
+  expect refusal("(".repeat(100_000)) == "too deep"
+  expect refusal("not ".repeat(1000) + "pro" + " or pro".repeat(1000)) == "accepted"
+}

@@ -3,9 +3,11 @@
 
 pub module
 
+import scan
 import ./conditions
 
 pub type Options = conditions.Options
 pub type OptionError = conditions.OptionError
 pub type Configuration = conditions.Configuration
 pub type Condition = conditions.Condition
+pub type ParseError = scan.ParseError
