@@ -1,6 +1,6 @@
 // Yes-or-no options, the configurations that set them, and conditions over them.
 
-part condition_parser
+part condition_parser, condition_printer
 
 import ./edition_set { EditionSet }
 

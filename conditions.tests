@@ -101,3 +101,41 @@ test "deep parentheses are refused, and long chains aren't" {
   expect refusal("(".repeat(100_000)) == "too deep"
   expect refusal("not ".repeat(1000) + "pro" + " or pro".repeat(1000)) == "accepted"
 }
+
+fn reworded(text: Str) -> Text { "{Options.new(["a", "b", "c"]).condition(text)}" }
+
+test reworded {
+  "a or not a"                        => "always"
+  "a and not a"                       => "never"
+  "c and b or not b and c"            => "c"
+  "not (b or a)"                      => "not a and not b"
+  "c and (b or a)"                    => "a and c or b and c"
+  "a and b or not a and c or b and c" => "a and b or not a and c"
+}
+
+fn met_by(options: Options, numbers: [u8]) -> Condition {
+  var condition = options.always().negated()
+  for number in numbers {
+    condition = condition.or_else(options.numbered(number).exactly())
+  }
+
+  condition
+}
+
+test "every condition over three options reads back from its text" {
+  options = numbered_options(3)
+  for truth_table in 0..256 {
+    numbers = List.filled_by(8, n => u8(n)).filter(n => (truth_table >> n) & 1 == 1)
+    condition = met_by(options, numbers)
+    expect options.condition("{condition}") == condition
+  }
+}
+
+type Numbers = List<u8> where it.size <= 64
+
+test "a condition over eight options reads back from its text" (numbers: Numbers) {
+  options = numbered_options(8)
+  condition = met_by(options, numbers)
+  expect options.condition("{condition}") == condition
+  expect options.condition("{condition.negated()}") == condition.negated()
+}
