@@ -29,7 +29,7 @@ pub type Configuration { pub readonly options: Options, internal readonly number
   claim @number < @options.configuration_count()
 
 // A rule that each configuration either meets or doesn't. Equivalent conditions are ==.
-pub type Condition { pub readonly options: Options, internal readonly editions: EditionSet }
+pub type Condition { pub readonly options: Options, internal readonly editions: Frozen<EditionSet> }
   claim every edition: Size {
     if @editions.has(edition) { edition < @options.configuration_count() }
   }
@@ -113,6 +113,14 @@ pub fn Configuration.meets(self, condition: Condition) -> Bool {
   condition.editions.has(@number)
 }
 
+internal fn Options.condition_of(self, take editions: Frozen<EditionSet>) -> Condition {
+  proved require every edition: Size {
+    if editions.has(edition) { edition < @configuration_count() }
+  }
+
+  Condition { options: self, editions }
+}
+
 // Returns the condition that every configuration meets.
 pub fn Options.always(self) -> Condition {
   claim result.options == self
@@ -120,14 +128,14 @@ pub fn Options.always(self) -> Condition {
     result.editions.has(edition) == (edition < @configuration_count())
   }
 
-  Condition { options: self, editions: EditionSet.below(@configuration_count()) }
+  @condition_of(Frozen.of(EditionSet.below(@configuration_count())))
 }
 
 // Returns the condition that this option is on.
 pub fn Options.on(self, name: Str) -> Condition fails OptionError {
   claim if succeeds { result.options == self }
 
-  Condition { options: self, editions: EditionSet.with_bit(@bit_of(name), @configuration_count()) }
+  @condition_of(Frozen.of(EditionSet.with_bit(@bit_of(name), @configuration_count())))
 }
 
 // Returns the condition that only this configuration meets.
@@ -135,7 +143,7 @@ pub fn Configuration.exactly(self) -> Condition {
   claim result.options == @options
   claim every edition: Size { result.editions.has(edition) == (edition == @number) }
 
-  Condition { options: @options, editions: EditionSet.only(@number) }
+  @options.condition_of(Frozen.of(EditionSet.only(@number)))
 }
 
 pub fn Condition.negated(self) -> Condition {
@@ -144,7 +152,7 @@ pub fn Condition.negated(self) -> Condition {
     result.editions.has(edition) != @editions.has(edition)
   }
 
-  Condition { options: @options, editions: @options.always().editions.difference(@editions) }
+  @options.condition_of(Frozen.of(@options.always().editions.difference(@editions)))
 }
 
 pub fn Condition.and_also(self, other: Condition) -> Condition {
@@ -154,7 +162,7 @@ pub fn Condition.and_also(self, other: Condition) -> Condition {
     result.editions.has(edition) == (@editions.has(edition) and other.editions.has(edition))
   }
 
-  Condition { options: @options, editions: @editions.intersection(other.editions) }
+  @options.condition_of(Frozen.of(@editions.intersection(other.editions)))
 }
 
 pub fn Condition.or_else(self, other: Condition) -> Condition {
@@ -164,7 +172,7 @@ pub fn Condition.or_else(self, other: Condition) -> Condition {
     result.editions.has(edition) == (@editions.has(edition) or other.editions.has(edition))
   }
 
-  Condition { options: @options, editions: @editions.union(other.editions) }
+  @options.condition_of(Frozen.of(@editions.union(other.editions)))
 }
 
 // Returns false if no configuration meets the condition.
