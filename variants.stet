@@ -5,9 +5,124 @@ pub module
 
 import scan
 import ./conditions
+import ./edition_set { EditionSet }
+import ./item { Item }
+import ./pool { Pool }
 
 pub type Options = conditions.Options
 pub type OptionError = conditions.OptionError
 pub type Configuration = conditions.Configuration
 pub type Condition = conditions.Condition
 pub type ParseError = scan.ParseError
+
+// The items of all the editions are kept in one order, and an edition is those that it has. So no
+// two editions can disagree about which of two items comes first.
+//
+// It's a mistake to pass a list a configuration or a condition of other options, and that panics.
+pub type VariantList<T: Owned> { pub readonly options: Options, items: List<Item<T>>, pool: Pool }
+  // Every item is in some edition, and only in editions that exist.
+  claim every item in @items { item.versions.size > 0 }
+  claim every item in @items {
+    every edition: Size {
+      if item.is_in(edition) { edition < @options.configuration_count() }
+    }
+  }
+  // The pool has just the conditions that are in use, and its counts give each edition's size.
+  claim every set: Frozen<EditionSet> {
+    @pool.uses_of(set) == @items.sum(item => item.uses_of(set))
+  }
+  claim every edition: Size { @pool.uses_in(edition) == shown(@items, edition).size }
+
+pub fn VariantList.new(options: Options) -> VariantList<T> {
+  claim result.options == options
+  claim every edition: Size { result.values(edition).size == 0 }
+
+  VariantList { options, items: [], pool: Pool.new() }
+}
+
+// Adds an item at the end of every edition that meets the condition. If none does, it's dropped.
+pub fn VariantList.append(edit self, take value: T, condition: Condition) {
+  require condition.options == @options
+  claim @options == old @options
+  claim every edition: Size {
+    identical(
+      @values(edition),
+      (old self).values(edition) + if condition.editions.has(edition) { [old value] } else { [] },
+    )
+  }
+
+  if not condition.can_be_met() { return }
+  var item = Item.new(value, condition.editions)
+  item.join(edit @pool)
+  @items.push(item)
+}
+
+// Returns the ordinary list that a configuration sees.
+pub fn VariantList.edition<T: Owned + Copy>(self, through: Configuration) -> List<T> {
+  require through.options == @options
+  claim identical(result, @values(through.number))
+
+  var values = List<T>()
+  for item in @items {
+    if item.value_in(through.number) is some(value) { values.push(value) }
+  }
+
+  values
+}
+
+// Returns how many items an edition has.
+pub fn VariantList.size(self, through: Configuration) -> Size {
+  require through.options == @options
+  claim result == @values(through.number).size
+
+  @pool.count_in(through.number)
+}
+
+// Returns the value at a position of an edition, or none if the position is out of range.
+pub fn VariantList.get(self, through: Configuration, position: Int) -> read T? {
+  require through.options == @options
+  claim (result is not none) == (0 <= position < @values(through.number).size)
+  claim if result is some(value) { identical(value, @values(through.number)[position]) }
+
+  @items[try index_of(@items, through.number, position)].value_in(through.number)
+}
+
+// Returns the condition under which the item at this position is present, with any value.
+pub fn VariantList.condition_at(self, through: Configuration, position: Int) -> Condition? {
+  require through.options == @options
+
+  item = @items[try index_of(@items, through.number, position)]
+  @options.condition_of(Frozen.of(item.editions()))
+}
+
+// Returns how many items there are in all. One that several editions have counts once.
+pub fn VariantList.item_count(self) -> Size { @items.size }
+
+// Returns how many different conditions are stored.
+pub fn VariantList.condition_count(self) -> Size { @pool.size() }
+
+// Returns where in `items` the item at an edition's position is.
+fn index_of<T: Owned>(items: [Item<T>], edition: Size, position: Int) -> Size? {
+  claim (result is not none) == (0 <= position < shown(items, edition).size)
+  claim if result is some(index) {
+    index < items.size
+      and items[index].is_in(edition)
+      and shown(items[..index], edition).size == position
+  }
+
+  var passed = 0
+  for index, item in items {
+    if not item.is_in(edition) { continue }
+    if passed == position { return index }
+    passed += 1
+  }
+
+  none
+}
+
+// The claims above describe a list by its editions' values, as these define them.
+pub spec fn VariantList.values(self, edition: Size) -> [T] { shown(@items, edition) }
+
+spec fn shown<T: Owned>(items: [Item<T>], edition: Size) -> [T] {
+  items.flat_map(item => item.shown_in(edition))
+}

@@ -1,0 +1,89 @@
+// One item of a list, across all of its editions.
+import ./edition_set { EditionSet }
+import ./pool { Pool }
+
+// An item's value in some editions.
+pub data Version<T: Owned> { editions: Frozen<EditionSet>, value: T }
+
+// An item starts with one version, and gains another when it's replaced in only some editions. Its
+// versions share one place in the list, so no edit can come between them.
+pub type Item<T: Owned> { pub readonly versions: List<Version<T>> }
+  claim every version in @versions { not version.editions.is_empty() }
+  claim every edition: Size { @shown_in(edition).size <= 1 }
+
+pub fn Item.new(take value: T, take editions: Frozen<EditionSet>) -> Item<T> {
+  proved require not editions.is_empty()
+  claim every edition: Size {
+    identical(result.shown_in(edition), if (old editions).has(edition) { [old value] } else { [] })
+  }
+
+  Item { versions: [Version { editions, value }] }
+}
+
+pub fn Item.is_in(self, edition: Size) -> Bool {
+  claim result == (@shown_in(edition).size == 1)
+
+  @versions.any(version => version.editions.has(edition))
+}
+
+pub fn Item.value_in(self, edition: Size) -> read T? {
+  claim if result is some(value) {
+    identical(@shown_in(edition), [value])
+  } else {
+    @shown_in(edition).size == 0
+  }
+
+  for version in @versions {
+    if version.editions.has(edition) { return version.value }
+  }
+
+  none
+}
+
+// Returns the editions that have the item, in any version.
+pub fn Item.editions(self) -> EditionSet {
+  claim every edition: Size { result.has(edition) == @is_in(edition) }
+
+  var editions = EditionSet.empty()
+  for version in @versions { editions = editions.union(version.editions) }
+  editions
+}
+
+// Counts the item's conditions in the pool, and swaps each for the pool's copy.
+pub fn Item.join(edit self, edit pool: Pool) {
+  claim identical(self, old self)
+  claim every set: Frozen<EditionSet> {
+    pool.uses_of(set) == (old pool).uses_of(set) + @uses_of(set)
+  }
+
+  claim every edition: Size {
+    pool.uses_in(edition) == (old pool).uses_in(edition) + @shown_in(edition).size
+  }
+
+  for at in 0..@versions.size {
+    invariant identical(self, old self)
+    invariant every set: Frozen<EditionSet> {
+      pool.uses_of(set) == (old pool).uses_of(set) + uses_among(@versions[..at], set)
+    }
+
+    invariant every edition: Size {
+      pool.uses_in(edition)
+        == (old pool).uses_in(edition) + values_of(@versions[..at], edition).size
+    }
+
+    @versions[at].editions = pool.acquire(@versions[at].editions)
+  }
+}
+
+// What the item adds to an edition: its value there, or nothing.
+pub spec fn Item.shown_in(self, edition: Size) -> [T] { values_of(@versions, edition) }
+
+spec fn values_of<T: Owned>(versions: [Version<T>], edition: Size) -> [T] {
+  versions.flat_map(version => if version.editions.has(edition) { [version.value] } else { [] })
+}
+
+pub spec fn Item.uses_of(self, set: Frozen<EditionSet>) -> Int { uses_among(@versions, set) }
+
+spec fn uses_among<T: Owned>(versions: [Version<T>], set: Frozen<EditionSet>) -> Int {
+  versions.count(version => version.editions == set)
+}

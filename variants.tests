@@ -1,0 +1,47 @@
+// A manual whose basic edition is [unpack, tighten], and whose pro one is [unpack, level, tighten].
+fn manual() -> VariantList<Text> {
+  options = Options.new(["pro", "metric"])
+  var list = VariantList<Text>.new(options)
+  list.append("unpack", options.always())
+  list.append("level", options.on("pro"))
+  list.append("tighten", options.always())
+  list
+}
+
+fn VariantList.at(self, names_on: [Str]) -> Configuration { @options.configuration(names_on) }
+
+// The editions in the order [], [pro], [metric], [pro, metric].
+fn all_editions(list: VariantList<Text>) -> List<Text> {
+  list.options.configurations().map(through => list.edition(through).join(" "))
+}
+
+test "each configuration sees an ordinary list" {
+  list = manual()
+  (basic, pro) = (list.at([]), list.at(["pro"]))
+  expect list.edition(basic) == ["unpack", "tighten"]
+  expect list.size(basic) == 2 and list.size(pro) == 3 and list.item_count() == 3
+  expect list.get(basic, 1) == "tighten" and list.get(pro, 1) == "level"
+  expect list.get(basic, each(-1, 2)) is none
+  expect list.condition_at(pro, 1) == list.options.on("pro")
+  expect list.condition_at(pro, 3) is none
+}
+
+test "equivalent conditions are stored once" {
+  var list = manual()
+  list.append("oil", list.options.condition("pro and metric or not (metric or not pro)"))
+  list.append("wipe", list.options.condition("metric or not metric"))
+  expect list.item_count() == 5 and list.condition_count() == 2
+}
+
+test "an item whose condition can't be met isn't stored" {
+  var list = manual()
+  list.append("levitate", list.options.condition("pro and not pro"))
+  expect list.item_count() == 3 and list.condition_count() == 2
+}
+
+test "with no options, it's a plain list" {
+  options = Options.new([])
+  var list = VariantList<Text>.new(options)
+  list.append("only", options.always())
+  expect all_editions(list) == ["only"]
+}
