@@ -15,6 +15,18 @@ pub type Configuration = conditions.Configuration
 pub type Condition = conditions.Condition
 pub type ParseError = scan.ParseError
 
+// Where an item of one edition is in another. If it's missing, the number is where it would go.
+pub type Place = at(Size) | missing(Size)
+
+// A position that the edition doesn't have. `size` is that edition's size.
+pub data OutOfRange { position: Int, size: Size }
+
+OutOfRange is Shown {
+  fn text(self) -> Text {
+    "position {@position} is out of range in an edition of size {@size}"
+  }
+}
+
 // The items of all the editions are kept in one order, and an edition is those that it has. So no
 // two editions can disagree about which of two items comes first.
 //
@@ -101,6 +113,62 @@ pub fn VariantList.item_count(self) -> Size { @items.size }
 // Returns how many different conditions are stored.
 pub fn VariantList.condition_count(self) -> Size { @pool.size() }
 
+// Returns where the item at a position of one edition is in another edition.
+pub fn VariantList.translate(
+  self,
+  through: Configuration,
+  position: Int,
+  other: Configuration,
+) -> Place fails OutOfRange {
+  require through.options == @options, other.options == @options
+  claim succeeds == (0 <= position < @values(through.number).size)
+  claim if succeeds {
+    match result {
+      :at(there) => @is_shared(through, position, other.number)
+        and there == @landing(through, position, other.number)
+      :missing(there) => not @is_shared(through, position, other.number)
+        and there == @landing(through, position, other.number)
+    }
+  }
+
+  index = @item_index(through, position)
+  there = count_in(@items[..index], other.number)
+  if @items[index].is_in(other.number) { :at(there) } else { :missing(there) }
+}
+
+// Translates a place between items, such as a cursor, which may also be at the end. The gap before
+// an item stays directly before it, so this is where an insert would land in the other edition.
+pub fn VariantList.translate_gap(
+  self,
+  through: Configuration,
+  position: Int,
+  other: Configuration,
+) -> Size fails OutOfRange {
+  require through.options == @options, other.options == @options
+  claim succeeds == (0 <= position <= @values(through.number).size)
+  claim if succeeds { result == @landing(through, position, other.number) }
+
+  count_in(@items[..@gap_index(through, position)], other.number)
+}
+
+fn VariantList.item_index(self, through: Configuration, position: Int) -> Size fails OutOfRange {
+  require through.options == @options
+
+  index_of(@items, through.number, position) else fail OutOfRange { position, size: @size(through) }
+}
+
+fn VariantList.gap_index(self, through: Configuration, position: Int) -> Size fails OutOfRange {
+  require through.options == @options
+
+  if position == @size(through) { @items.size } else { @item_index(through, position) }
+}
+
+fn count_in<T: Owned>(items: [Item<T>], edition: Size) -> Size {
+  claim result == shown(items, edition).size
+
+  items.count(item => item.is_in(edition))
+}
+
 // Returns where in `items` the item at an edition's position is.
 fn index_of<T: Owned>(items: [Item<T>], edition: Size, position: Int) -> Size? {
   claim (result is not none) == (0 <= position < shown(items, edition).size)
@@ -122,6 +190,21 @@ fn index_of<T: Owned>(items: [Item<T>], edition: Size, position: Int) -> Size? {
 
 // The claims above describe a list by its editions' values, as these define them.
 pub spec fn VariantList.values(self, edition: Size) -> [T] { shown(@items, edition) }
+
+// Whether another edition also has the item that's at this position.
+pub spec fn VariantList.is_shared(
+  self,
+  through: Configuration,
+  position: Int,
+  other: Size,
+) -> Bool {
+  index_of(@items, through.number, position) is some(index) and @items[index].is_in(other)
+}
+
+// How many of another edition's items come before the item at this position, or before the end.
+pub spec fn VariantList.landing(self, through: Configuration, position: Int, other: Size) -> Int {
+  shown(@items[..index_of(@items, through.number, position) else @items.size], other).size
+}
 
 spec fn shown<T: Owned>(items: [Item<T>], edition: Size) -> [T] {
   items.flat_map(item => item.shown_in(edition))

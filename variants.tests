@@ -45,3 +45,23 @@ test "with no options, it's a plain list" {
   list.append("only", options.always())
   expect all_editions(list) == ["only"]
 }
+
+test "a position is translated to the same item, or to where it would be" {
+  list = manual()
+  (basic, pro) = (list.at([]), list.at(["pro"]))
+  expect list.translate(basic, 1, pro) == :at(2)
+  expect list.translate(pro, 2, basic) == :at(1)
+  expect list.translate(pro, 1, basic) == :missing(1)
+  expect list.translate(pro, 1, pro) == :at(1)
+  expect list.translate(basic, 2, pro) fails OutOfRange { position: 2, size: 2 }
+  expect list.translate(basic, -1, pro) fails OutOfRange { position: -1, size: 2 }
+}
+
+test "a gap stays before its item, or at the end" {
+  var list = manual()
+  list.append("calibrate", list.options.on("pro"))
+  (basic, pro) = (list.at([]), list.at(["pro"]))
+  expect [0, 1, 2].map(gap => list.translate_gap(basic, gap, pro)) == [0, 2, 4]
+  expect [0, 1, 2, 3, 4].map(gap => list.translate_gap(pro, gap, basic)) == [0, 1, 1, 2, 2]
+  expect list.translate_gap(basic, 3, pro) fails OutOfRange { position: 3, size: 2 }
+}
