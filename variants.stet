@@ -3,6 +3,8 @@
 
 pub module
 
+part proofs/variants
+
 import scan
 import ./conditions
 import ./edition_set { EditionSet }
@@ -14,6 +16,9 @@ pub type OptionError = conditions.OptionError
 pub type Configuration = conditions.Configuration
 pub type Condition = conditions.Condition
 pub type ParseError = scan.ParseError
+
+// The editions that an edit should reach. "Here" is the one that it's made through.
+pub type Scope = only_here | here_and(Condition) | everywhere
 
 // Where an item of one edition is in another. If it's missing, the number is where it would go.
 pub type Place = at(Size) | missing(Size)
@@ -151,6 +156,73 @@ pub fn VariantList.translate_gap(
   count_in(@items[..@gap_index(through, position)], other.number)
 }
 
+// Inserts an item at a position, which may be the end, of one edition. Every edition in scope gets
+// it at the position that `translate_gap` gives.
+pub fn VariantList.insert(
+  edit self,
+  through: Configuration,
+  position: Int,
+  take value: T,
+  scope: Scope,
+) fails OutOfRange {
+  require through.options == @options, scope.suits(@options)
+  claim succeeds == (0 <= position <= (old self).values(through.number).size)
+  claim @options == old @options and if fails { identical(self, old self) }
+  claim every edition: Size {
+    if not scope.reaches(through, edition) {
+      identical(@values(edition), (old self).values(edition))
+    }
+  }
+
+  claim if succeeds {
+    identical(
+      @values(through.number),
+      inserted((old self).values(through.number), position, old value),
+    )
+  }
+
+  claim if succeeds {
+    every edition: Size {
+      if scope.reaches(through, edition) {
+        identical(
+          @values(edition),
+          inserted(
+            (old self).values(edition),
+            (old self).landing(through, position, edition),
+            old value,
+          ),
+        )
+      }
+    }
+  }
+
+  index = @gap_index(through, position)
+  var item = Item.new(value, scope.editions(through))
+  item.join(edit @pool)
+  proof inserting_an_item(@items, index, item)
+  @items.insert(index, item)
+}
+
+fn Scope.suits(self, options: Options) -> Bool {
+  if self is :here_and(condition) { condition.options == options } else { true }
+}
+
+fn Scope.editions(self, through: Configuration) -> Frozen<EditionSet> {
+  require @suits(through.options)
+  claim every edition: Size { result.has(edition) == @reaches(through, edition) }
+  claim every edition: Size {
+    if result.has(edition) { edition < through.options.configuration_count() }
+  }
+
+  claim result.has(through.number)
+
+  match self {
+    :only_here => through.exactly().editions
+    :here_and(condition) => through.exactly().or_else(condition).editions
+    :everywhere => through.options.always().editions
+  }
+}
+
 fn VariantList.item_index(self, through: Configuration, position: Int) -> Size fails OutOfRange {
   require through.options == @options
 
@@ -159,6 +231,11 @@ fn VariantList.item_index(self, through: Configuration, position: Int) -> Size f
 
 fn VariantList.gap_index(self, through: Configuration, position: Int) -> Size fails OutOfRange {
   require through.options == @options
+  claim succeeds == (0 <= position <= @values(through.number).size)
+  claim if succeeds {
+    result <= @items.size
+      and result == (index_of(@items, through.number, position) else @items.size)
+  }
 
   if position == @size(through) { @items.size } else { @item_index(through, position) }
 }
@@ -204,6 +281,18 @@ pub spec fn VariantList.is_shared(
 // How many of another edition's items come before the item at this position, or before the end.
 pub spec fn VariantList.landing(self, through: Configuration, position: Int, other: Size) -> Int {
   shown(@items[..index_of(@items, through.number, position) else @items.size], other).size
+}
+
+pub spec fn Scope.reaches(self, through: Configuration, edition: Size) -> Bool {
+  match self {
+    :only_here => edition == through.number
+    :here_and(condition) => edition == through.number or condition.editions.has(edition)
+    :everywhere => edition < through.options.configuration_count()
+  }
+}
+
+spec fn inserted<T: Exact>(values: [T], position: Int, value: T) -> [T] {
+  if 0 <= position <= values.size { values[..position] + [value] + values[position..] } else { [] }
 }
 
 spec fn shown<T: Owned>(items: [Item<T>], edition: Size) -> [T] {

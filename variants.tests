@@ -65,3 +65,29 @@ test "a gap stays before its item, or at the end" {
   expect [0, 1, 2, 3, 4].map(gap => list.translate_gap(pro, gap, basic)) == [0, 1, 1, 2, 2]
   expect list.translate_gap(basic, 3, pro) fails OutOfRange { position: 3, size: 2 }
 }
+
+test "an insert reaches its scope and no further" {
+  var list = manual()
+  list.insert(list.at([]), 1, "a", :only_here)
+  list.insert(list.at([]), 0, "b", :here_and(list.options.on("metric")))
+  list.insert(list.at(["pro"]), 3, "c", :everywhere)
+  expect all_editions(list) == [
+    "b unpack a tighten c",
+    "unpack level tighten c",
+    "b unpack tighten c",
+    "b unpack level tighten c",
+  ]
+}
+
+test "an insert goes directly before its item, after any that are hidden" {
+  var list = manual()
+  list.insert(list.at([]), 1, "warning", :everywhere)
+  expect list.edition(list.at(["pro"])) == ["unpack", "level", "warning", "tighten"]
+}
+
+test "an insert that's out of range changes nothing" {
+  var list = manual()
+  position = each(-1, 3, Int.max_value())
+  expect list.insert(list.at([]), position, "a", :everywhere) fails OutOfRange { position, size: 2 }
+  expect all_editions(list) == all_editions(manual())
+}
