@@ -49,6 +49,34 @@ pub fn Item.editions(self) -> EditionSet {
   editions
 }
 
+// Takes the item out of these editions, and drops any version that's left with none.
+pub fn Item.remove_from(edit self, editions: EditionSet) {
+  claim every edition: Size {
+    identical(
+      @shown_in(edition),
+      if editions.has(edition) { [] } else { (old self).shown_in(edition) },
+    )
+  }
+
+  var kept = List<Version<T>>()
+  for at, version in take @versions.take() {
+    invariant every each in kept { not each.editions.is_empty() }
+    invariant every edition: Size {
+      identical(
+        values_of(kept, edition),
+        if editions.has(edition) { [] } else { values_of((old @versions)[..at], edition) },
+      )
+    }
+
+    remaining = version.editions.difference(editions)
+    if not remaining.is_empty() {
+      kept.push(Version { editions: Frozen.of(remaining), value: version.value })
+    }
+  }
+
+  @versions = kept
+}
+
 // Counts the item's conditions in the pool, and swaps each for the pool's copy.
 pub fn Item.join(edit self, edit pool: Pool) {
   claim identical(self, old self)
@@ -72,6 +100,31 @@ pub fn Item.join(edit self, edit pool: Pool) {
     }
 
     @versions[at].editions = pool.acquire(@versions[at].editions)
+  }
+}
+
+// Undoes `join`. An item has to leave the pool before its conditions change.
+pub fn Item.leave(self, edit pool: Pool) {
+  proved require every set: Frozen<EditionSet> { pool.uses_of(set) >= @uses_of(set) }
+  claim every set: Frozen<EditionSet> {
+    pool.uses_of(set) == (old pool).uses_of(set) - @uses_of(set)
+  }
+
+  claim every edition: Size {
+    pool.uses_in(edition) == (old pool).uses_in(edition) - @shown_in(edition).size
+  }
+
+  for at, version in @versions {
+    invariant every set: Frozen<EditionSet> {
+      pool.uses_of(set) == (old pool).uses_of(set) - uses_among(@versions[..at], set)
+    }
+
+    invariant every edition: Size {
+      pool.uses_in(edition)
+        == (old pool).uses_in(edition) - values_of(@versions[..at], edition).size
+    }
+
+    pool.release(version.editions)
   }
 }
 

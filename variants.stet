@@ -203,6 +203,48 @@ pub fn VariantList.insert(
   @items.insert(index, item)
 }
 
+// Removes the item at a position of one edition from every edition in scope. Once no edition has
+// it, it's gone from the list.
+pub fn VariantList.remove(edit self, through: Configuration, position: Int, scope: Scope)
+    fails OutOfRange {
+  require through.options == @options, scope.suits(@options)
+  claim succeeds == (0 <= position < (old self).values(through.number).size)
+  claim @options == old @options and if fails { identical(self, old self) }
+  claim every edition: Size {
+    if not scope.reaches(through, edition) {
+      identical(@values(edition), (old self).values(edition))
+    }
+  }
+
+  claim if succeeds {
+    identical(@values(through.number), (old self).values(through.number).without(position))
+  }
+
+  claim if succeeds {
+    every edition: Size {
+      if scope.reaches(through, edition) {
+        identical(
+          @values(edition),
+          if (old self).is_shared(through, position, edition) {
+            (old self).values(edition).without((old self).landing(through, position, edition))
+          } else {
+            (old self).values(edition)
+          },
+        )
+      }
+    }
+  }
+
+  index = @item_index(through, position)
+  proof splitting_at_an_item(@items, index)
+  edit item = @items[index]
+  item.leave(edit @pool)
+  item.remove_from(scope.editions(through))
+  item.join(edit @pool)
+  proof splitting_at_an_item(@items, index)
+  if @items[index].versions.is_empty() { _ = @items.remove(index) }
+}
+
 fn Scope.suits(self, options: Options) -> Bool {
   if self is :here_and(condition) { condition.options == options } else { true }
 }
@@ -225,6 +267,8 @@ fn Scope.editions(self, through: Configuration) -> Frozen<EditionSet> {
 
 fn VariantList.item_index(self, through: Configuration, position: Int) -> Size fails OutOfRange {
   require through.options == @options
+  claim succeeds == (0 <= position < @values(through.number).size)
+  claim if succeeds { index_of(@items, through.number, position) == result }
 
   index_of(@items, through.number, position) else fail OutOfRange { position, size: @size(through) }
 }

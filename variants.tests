@@ -91,3 +91,31 @@ test "an insert that's out of range changes nothing" {
   expect list.insert(list.at([]), position, "a", :everywhere) fails OutOfRange { position, size: 2 }
   expect all_editions(list) == all_editions(manual())
 }
+
+test "a removal narrows the item's condition" {
+  var list = manual()
+  list.remove(list.at([]), 0, :here_and(list.options.on("metric")))
+  expect all_editions(list) == ["tighten", "unpack level tighten", "tighten", "level tighten"]
+  expect list.condition_at(list.at(["pro"]), 0) == list.options.condition("pro and not metric")
+}
+
+test "an item goes when its last edition loses it, and so does its condition" {
+  var list = manual()
+  list.remove(list.at(["pro"]), 1, :only_here)
+  expect list.item_count() == 3 and list.condition_count() == 2
+  list.remove(list.at(["pro", "metric"]), 1, :only_here)
+  expect list.item_count() == 2 and list.condition_count() == 1
+}
+
+test "a narrowed condition is shared with one that it has come to equal" {
+  var list = manual()
+  list.remove(list.at([]), 0, :here_and(list.options.condition("not pro")))
+  expect list.condition_count() == 2
+}
+
+test "a removal that's out of range changes nothing" {
+  var list = manual()
+  position = each(-1, 2)
+  expect list.remove(list.at([]), position, :everywhere) fails OutOfRange { position, size: 2 }
+  expect all_editions(list) == all_editions(manual())
+}
