@@ -77,6 +77,25 @@ pub fn Item.remove_from(edit self, editions: EditionSet) {
   @versions = kept
 }
 
+// Gives the item a new value in those of these editions that have it.
+pub fn Item.replace_in(edit self, editions: EditionSet, take value: T) {
+  claim every edition: Size {
+    identical(
+      @shown_in(edition),
+      if editions.has(edition) and (old self).is_in(edition) {
+        [old value]
+      } else {
+        (old self).shown_in(edition)
+      },
+    )
+  }
+
+  changed = @editions().intersection(editions)
+  if changed.is_empty() { return }
+  @remove_from(changed)
+  @versions.push(Version { editions: Frozen.of(changed), value })
+}
+
 // Counts the item's conditions in the pool, and swaps each for the pool's copy.
 pub fn Item.join(edit self, edit pool: Pool) {
   claim identical(self, old self)

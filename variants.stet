@@ -245,6 +245,56 @@ pub fn VariantList.remove(edit self, through: Configuration, position: Int, scop
   if @items[index].versions.is_empty() { _ = @items.remove(index) }
 }
 
+// Gives the item at a position of one edition a new value, in every edition in scope that has it.
+// It's still the same item as in the other editions, so positions translate between the two.
+pub fn VariantList.replace(
+  edit self,
+  through: Configuration,
+  position: Int,
+  take value: T,
+  scope: Scope,
+) fails OutOfRange {
+  require through.options == @options, scope.suits(@options)
+  claim succeeds == (0 <= position < (old self).values(through.number).size)
+  claim @options == old @options and if fails { identical(self, old self) }
+  claim every edition: Size {
+    if not scope.reaches(through, edition) {
+      identical(@values(edition), (old self).values(edition))
+    }
+  }
+
+  claim if succeeds {
+    identical(
+      @values(through.number),
+      (old self).values(through.number).with_item_at(position, old value),
+    )
+  }
+
+  claim if succeeds {
+    every edition: Size {
+      if scope.reaches(through, edition) {
+        identical(
+          @values(edition),
+          if (old self).is_shared(through, position, edition) {
+            (old self).values(edition)
+              .with_item_at((old self).landing(through, position, edition), old value)
+          } else {
+            (old self).values(edition)
+          },
+        )
+      }
+    }
+  }
+
+  index = @item_index(through, position)
+  proof splitting_at_an_item(@items, index)
+  edit item = @items[index]
+  item.leave(edit @pool)
+  item.replace_in(scope.editions(through), value)
+  item.join(edit @pool)
+  proof splitting_at_an_item(@items, index)
+}
+
 fn Scope.suits(self, options: Options) -> Bool {
   if self is :here_and(condition) { condition.options == options } else { true }
 }

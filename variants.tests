@@ -119,3 +119,34 @@ test "a removal that's out of range changes nothing" {
   expect list.remove(list.at([]), position, :everywhere) fails OutOfRange { position, size: 2 }
   expect all_editions(list) == all_editions(manual())
 }
+
+test "a replacement reaches only the editions in scope that have the item" {
+  var list = manual()
+  list.replace(list.at(["pro", "metric"]), 1, "align", :here_and(list.options.on("metric")))
+  expect all_editions(list)
+    == ["unpack tighten", "unpack level tighten", "unpack tighten", "unpack align tighten"]
+  expect list.replace(list.at([]), 2, "a", :everywhere) fails OutOfRange { position: 2, size: 2 }
+}
+
+test "an item that's replaced in some editions is still one item" {
+  var list = manual()
+  (basic, metric) = (list.at([]), list.at(["metric"]))
+  list.replace(metric, 1, "14Nm", :here_and(list.options.on("metric")))
+  expect list.item_count() == 3 and list.translate(metric, 1, basic) == :at(1)
+  expect list.condition_at(metric, 1) == list.options.always()
+
+  list.insert(each(basic, metric), 1, "warning", :everywhere)
+  expect list.edition(basic) == ["unpack", "warning", "tighten"]
+  expect list.edition(metric) == ["unpack", "warning", "14Nm"]
+
+  list.remove(basic, 2, :everywhere)
+  expect list.edition(metric) == ["unpack", "warning"] and list.condition_count() == 2
+}
+
+test "a replacement everywhere leaves one version" {
+  var list = manual()
+  list.replace(list.at([]), 0, "unbox", :only_here)
+  expect list.condition_count() == 4
+  list.replace(list.at(["pro"]), 0, "open", :everywhere)
+  expect list.condition_count() == 2 and list.get(list.at([]), 0) == "open"
+}
