@@ -3,7 +3,7 @@
 ## Open questions
 - **How many options is "a small set"?** Up to 16, which makes 65,536 editions. A condition takes a bit for each edition, so every further option would double its memory. More are refused.
 - **What if a scope leaves out the edition that's being edited?** SPEC.md has the user name the *other* configurations, so the edited one is always in scope. The cases of a scope say so: `:only_here`, `:here_and(condition)` and `:everywhere`.
-- **May an item be moved in only some of the editions that have it?** No. Those editions could then disagree with the rest about the order, so such a move is refused, even where no pair of items would in fact disagree. Removing the item there and inserting a new one is allowed.
+- **May an item be moved in only some of the editions that have it?** Only if the rest wouldn't notice. The move is refused if an edition outside its scope has both the item and one that it would pass, which may be hidden in the edition being edited. Removing the item and inserting a new one is always allowed, and the package takes those for two items even if their values are equal.
 - **Is an item that's replaced in some editions still one item?** Yes, with a value for each group of editions. So a warning that's inserted before "14 Nm" also comes before the "10 ft-lb" that it replaced, and removing one everywhere removes the other.
 
 ## Rules that must always hold

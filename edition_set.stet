@@ -71,6 +71,21 @@ pub fn EditionSet.is_empty(self) -> Bool {
   @words.is_empty()
 }
 
+// Returns an edition that's in both sets, if there is one.
+pub fn EditionSet.find_shared(self, other: EditionSet) -> Size? {
+  claim if result is some(edition) { @has(edition) and other.has(edition) }
+  claim if result is none {
+    every edition: Size { not (@has(edition) and other.has(edition)) }
+  }
+
+  for at, word in @words {
+    shared = word & other.word(at)
+    if shared != 0 { return 64 * at + shared.trailing_zeros() }
+  }
+
+  none
+}
+
 pub fn EditionSet.union(self, other: EditionSet) -> EditionSet {
   claim every edition: Size { result.has(edition) == (@has(edition) or other.has(edition)) }
 

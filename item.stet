@@ -49,6 +49,20 @@ pub fn Item.editions(self) -> EditionSet {
   editions
 }
 
+// Returns one of these editions that has the item, if any does.
+pub fn Item.find_edition(self, among: EditionSet) -> Size? {
+  claim if result is some(edition) { among.has(edition) and @is_in(edition) }
+  claim if result is none {
+    every edition: Size { not (among.has(edition) and @is_in(edition)) }
+  }
+
+  for version in @versions {
+    if among.find_shared(version.editions) is some(edition) { return edition }
+  }
+
+  none
+}
+
 // Takes the item out of these editions, and drops any version that's left with none.
 pub fn Item.remove_from(edit self, editions: EditionSet) {
   claim every edition: Size {

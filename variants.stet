@@ -32,6 +32,15 @@ OutOfRange is Shown {
   }
 }
 
+// A move that would have changed the order in this edition, which is outside its scope.
+pub data OrderConflict { edition: Configuration }
+
+OrderConflict is Shown {
+  fn text(self) -> Text {
+    "the move would reorder the edition {@edition}, which is out of scope"
+  }
+}
+
 // The items of all the editions are kept in one order, and an edition is those that it has. So no
 // two editions can disagree about which of two items comes first.
 //
@@ -293,6 +302,58 @@ pub fn VariantList.replace(
   item.replace_in(scope.editions(through), value)
   item.join(edit @pool)
   proof splitting_at_an_item(@items, index)
+}
+
+// Moves the item at a position of one edition so that it ends up at `target` there. It goes just
+// past the item that's at `target` now. Editions can't disagree about order, so the move is refused
+// if one that's out of scope has both this item and one that it would pass.
+pub fn VariantList.move(edit self, through: Configuration, position: Int, target: Int, scope: Scope)
+    fails OutOfRange | OrderConflict {
+  require through.options == @options, scope.suits(@options)
+  spec before = (old self).values(through.number)
+  claim (fails OutOfRange) == not (0 <= position < before.size and 0 <= target < before.size)
+  claim if scope is :everywhere { never fails OrderConflict }
+  claim @options == old @options and if fails { identical(self, old self) }
+  claim every edition: Size {
+    if not scope.reaches(through, edition) {
+      identical(@values(edition), (old self).values(edition))
+    }
+  }
+
+  claim if succeeds {
+    identical(@values(through.number), inserted(before.without(position), target, before[position]))
+  }
+
+  (start, end) = (@item_index(through, position), @item_index(through, target))
+  out_of_scope = @items[start].editions().difference(scope.editions(through))
+  for item in passed_by(@items, start, end) {
+    if item.find_edition(out_of_scope) is some(number) {
+      fail OrderConflict { edition: @options.numbered(number) }
+    }
+  }
+
+  proof splitting_at_an_item(@items, start)
+  moved = @items.remove(start)
+  proof inserting_an_item(@items, end, moved)
+  @items.insert(end, moved)
+  prove every edition: Size {
+    shown(@items, edition).size == shown(old @items, edition).size
+  }
+
+  proof moving_seen(old @items, @items, start, end, through.number)
+  prove every edition: Size {
+    if not scope.reaches(through, edition) {
+      identical(@values(edition), (old self).values(edition))
+    }
+  } by {
+    moving_unseen(old @items, @items, start, end, edition)
+  }
+}
+
+fn passed_by<T: Owned>(items: [Item<T>], start: Size, end: Size) -> [Item<T>] {
+  require start < items.size, end < items.size
+
+  if start < end { items[start + 1..end + 1] } else { items[end..start] }
 }
 
 fn Scope.suits(self, options: Options) -> Bool {

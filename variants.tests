@@ -150,3 +150,32 @@ test "a replacement everywhere leaves one version" {
   list.replace(list.at(["pro"]), 0, "open", :everywhere)
   expect list.condition_count() == 2 and list.get(list.at([]), 0) == "open"
 }
+
+test "a move goes just past its target, in every edition that has the item" {
+  var list = manual()
+  list.move(list.at([]), 1, 0, :everywhere)
+  expect list.edition(list.at(["pro"])) == ["tighten", "unpack", "level"]
+  list.move(list.at([]), 0, 1, :everywhere)
+  expect list.edition(list.at(["pro"])) == ["unpack", "tighten", "level"]
+  expect list.move(list.at([]), 0, 2, :everywhere) fails OutOfRange { position: 2, size: 2 }
+}
+
+test "a move is refused if it would reorder an edition that's out of scope" {
+  var list = manual()
+  (pro, metric) = (list.at(["pro"]), list.at(["metric"]))
+  expect list.move(
+    pro,
+    0,
+    2,
+    :here_and(list.options.condition("pro or not metric")),
+  ) fails OrderConflict { edition: metric }
+  expect all_editions(list) == all_editions(manual())
+}
+
+test "a shared item may pass items that only the editions in scope have" {
+  var list = manual()
+  list.move(list.at(["pro"]), 0, 1, :here_and(list.options.on("pro")))
+  list.move(list.at([]), 1, 1, :only_here)
+  expect all_editions(list)
+    == ["unpack tighten", "level unpack tighten", "unpack tighten", "level unpack tighten"]
+}
