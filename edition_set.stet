@@ -108,6 +108,17 @@ pub fn EditionSet.difference(self, other: EditionSet) -> EditionSet {
   trimmed(List.filled_by(@words.size, at => @word(at) & ~other.word(at)))
 }
 
+// Adds `amount` to the total of each edition that's in the set.
+pub fn EditionSet.add_to(self, edit totals: [Int], amount: Int) {
+  claim every edition in 0..totals.size {
+    totals[edition] == (old totals)[edition] + if @has(edition) { amount } else { 0 }
+  }
+
+  for edition in 0..min(totals.size, 64 * @words.size) {
+    totals[edition] += amount * Int(@has(edition))  // A branch here would often be mispredicted.
+  }
+}
+
 // The words past the end are the zeros that were trimmed.
 fn EditionSet.word(self, at: Size) -> u64 {
   if at < @words.size { @words[at] } else { 0 }

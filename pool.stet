@@ -56,6 +56,16 @@ pub fn Pool.count_in(self, edition: Size) -> Size {
   total
 }
 
+// Returns `count_in` for each of the first `edition_count` editions, reading each set just once.
+pub fn Pool.counts(self, edition_count: Size) -> List<Int> {
+  claim result.size == edition_count
+  claim every edition in 0..edition_count { result[edition] == @uses_in(edition) }
+
+  var totals = List.filled(edition_count, 0)
+  for set, count in @uses { set.add_to(edit totals, count) }
+  totals
+}
+
 pub spec fn Pool.uses_of(self, set: Frozen<EditionSet>) -> Int { @uses.get(set) else 0 }
 
 pub spec fn Pool.uses_in(self, edition: Size) -> Int {

@@ -23,6 +23,9 @@ pub type Scope = only_here | here_and(Condition) | everywhere
 // Where an item of one edition is in another. If it's missing, the number is where it would go.
 pub type Place = at(Size) | missing(Size)
 
+// An edition, and how many items it has.
+pub data EditionSize { configuration: Configuration, size: Size }
+
 // A position that the edition doesn't have. `size` is that edition's size.
 pub data OutOfRange { position: Int, size: Size }
 
@@ -119,6 +122,29 @@ pub fn VariantList.condition_at(self, through: Configuration, position: Int) -> 
 
   item = @items[try index_of(@items, through.number, position)]
   @options.condition_of(Frozen.of(item.editions()))
+}
+
+// Returns the edition with the fewest items. In a tie, it's the first in
+// `options.configurations()`.
+pub fn VariantList.shortest(self) -> EditionSize {
+  claim result.configuration.options == @options
+  claim result.size == @values(result.configuration.number).size
+  claim every edition in 0..@options.configuration_count() { result.size <= @values(edition).size }
+
+  sizes = @pool.counts(@options.configuration_count())
+  number = sizes.find_min_by(size => size) else panic("there's always a configuration")
+  EditionSize { configuration: @options.numbered(number), size: sizes[number] }
+}
+
+// Returns the edition with the most items. In a tie, it's the first in `options.configurations()`.
+pub fn VariantList.longest(self) -> EditionSize {
+  claim result.configuration.options == @options
+  claim result.size == @values(result.configuration.number).size
+  claim every edition in 0..@options.configuration_count() { result.size >= @values(edition).size }
+
+  sizes = @pool.counts(@options.configuration_count())
+  number = sizes.find_max_by(size => size) else panic("there's always a configuration")
+  EditionSize { configuration: @options.numbered(number), size: sizes[number] }
 }
 
 // Returns how many items there are in all. One that several editions have counts once.

@@ -179,3 +179,19 @@ test "a shared item may pass items that only the editions in scope have" {
   expect all_editions(list)
     == ["unpack tighten", "level unpack tighten", "unpack tighten", "level unpack tighten"]
 }
+
+test "the shortest and longest editions are found, and a tie goes to the first" {
+  var list = manual()
+  expect list.shortest() == EditionSize { configuration: list.at([]), size: 2 }
+  expect list.longest() == EditionSize { configuration: list.at(["pro"]), size: 3 }
+
+  list.remove(list.at(["metric"]), 0, :only_here)
+  list.insert(list.at(["pro", "metric"]), 0, "convert", :only_here)
+  expect list.shortest() == EditionSize { configuration: list.at(["metric"]), size: 1 }
+  expect list.longest() == EditionSize { configuration: list.at(["pro", "metric"]), size: 4 }
+}
+
+test "an empty list's editions are all as short as they are long" {
+  list = VariantList<Text>.new(Options.new(["pro"]))
+  expect list.shortest() == list.longest() and list.longest().size == 0
+}
