@@ -23,6 +23,9 @@ pub type Scope = only_here | here_and(Condition) | everywhere
 // Where an item of one edition is in another. If it's missing, the number is where it would go.
 pub type Place = at(Size) | missing(Size)
 
+// One value of an item, and where it's shown. `item` counts the items of all editions, in order.
+pub data Entry<T: Owned> { item: Size, condition: Condition, value: T }
+
 // An edition, and how many items it has.
 pub data EditionSize { configuration: Configuration, size: Size }
 
@@ -145,6 +148,23 @@ pub fn VariantList.longest(self) -> EditionSize {
   sizes = @pool.counts(@options.configuration_count())
   number = sizes.find_max_by(size => size) else panic("there's always a configuration")
   EditionSize { configuration: @options.numbered(number), size: sizes[number] }
+}
+
+// Returns the whole list, with its conditions. An item that was replaced in only some editions has
+// an entry for each of its values.
+pub fn VariantList.entries<T: Owned + Copy>(self) -> List<Entry<T>> {
+  var entries = List<Entry<T>>()
+  for index, item in @items {
+    for version in item.versions {
+      entries.push(Entry {
+        item: index,
+        condition: @options.condition_of(version.editions),
+        value: version.value,
+      })
+    }
+  }
+
+  entries
 }
 
 // Returns how many items there are in all. One that several editions have counts once.

@@ -195,3 +195,11 @@ test "an empty list's editions are all as short as they are long" {
   list = VariantList<Text>.new(Options.new(["pro"]))
   expect list.shortest() == list.longest() and list.longest().size == 0
 }
+
+test "the entries show how the edits rewrote the conditions" {
+  var list = manual()
+  list.remove(list.at([]), 0, :only_here)
+  list.replace(list.at(["metric"]), 1, "14Nm", :here_and(list.options.on("metric")))
+  expect list.entries().map(entry => "{entry.item} {entry.value}: {entry.condition}")
+    == ["0 unpack: pro or metric", "1 level: pro", "2 tighten: not metric", "2 14Nm: metric"]
+}
