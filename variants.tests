@@ -1,3 +1,6 @@
+import sim
+import tasks
+
 // A manual whose basic edition is [unpack, tighten], and whose pro one is [unpack, level, tighten].
 fn manual() -> VariantList<Text> {
   options = Options.new(["pro", "metric"])
@@ -202,4 +205,28 @@ test "the entries show how the edits rewrote the conditions" {
   list.replace(list.at(["metric"]), 1, "14Nm", :here_and(list.options.on("metric")))
   expect list.entries().map(entry => "{entry.item} {entry.value}: {entry.condition}")
     == ["0 unpack: pro or metric", "1 level: pro", "2 tighten: not metric", "2 14Nm: metric"]
+}
+
+test "a refusal says what was wrong" {
+  expect "{OutOfRange { position: 7, size: 2 }}"
+    == "position 7 is out of range in an edition of size 2"
+  expect "{OrderConflict { edition: manual().at(["pro"]) }}"
+    == "the move would reorder the edition [pro], which is out of scope"
+  expect "{OptionError.too_many(17)}" == "there are 17 options, and the most is 16"
+}
+
+// Their numbers would be in range, and would mean the wrong editions.
+test "a configuration or a condition of other options is a panic" {
+  sim.allow_panics(1)
+  swapped = Options.new(["metric", "pro"])
+  (through, condition) = (swapped.configuration(["pro"]), swapped.on("pro"))
+  call = each(0, 1, 2)
+  expect tasks.isolated(() => {
+    var list = manual()
+    match call {
+      0 => list.remove(through, 0, :only_here)
+      1 => list.remove(list.at([]), 0, :here_and(condition))
+      else => list.append("a", condition)
+    }
+  }) fails tasks.StopReport { .. }
 }

@@ -1,0 +1,69 @@
+// Runs each call on a long list with the most options, and prints how long it took.
+import random
+import variants { Options, Scope, VariantList }
+
+const item_count = 200_000
+const round_count = 100
+
+fn timed<E>(label: Str, work: fn() fails E) {
+  start = Clock.monotonic()
+  work()
+  Console.print("{label}: {Clock.monotonic() - start}")
+}
+
+// Makes an edit of each kind, both through an edition and to a plain copy of that edition.
+fn edit_round(edit list: VariantList<Int>, edit rng: random.Rng, edit plain: List<Int>) {
+  through = list.options.configuration([])
+  scope: Scope = :here_and(list.options.on("o{rng.below(16)}"))
+  (a, b, c) = (rng.below(plain.size), rng.below(plain.size), rng.below(plain.size))
+  list.insert(through, a, -1, scope)
+  plain.insert(a, -1)
+  list.replace(through, b, -2, scope)
+  plain[b] = -2
+  list.remove(through, c, scope)
+  plain.remove(c)
+  list.move(through, a, b, :everywhere)
+  plain.insert(b, plain.remove(a))
+}
+
+fn main() {
+  names = List.filled_by(16, n => "o{n}")
+  options = Options.new(names.map(name => name[..]))
+  var list = VariantList<Int>.new(options), rng = random.new(1)
+  timed("{item_count} appends, each of a newly parsed condition", () => {
+    for value in 0..item_count {
+      text = "o{rng.below(16)} and not o{rng.below(16)} or not o{rng.below(16)}"
+      list.append(value, options.condition(text))
+    }
+  })
+
+  basic = options.configuration([])
+  var plain = list.edition(basic)
+  timed("{4 * round_count} edits", () => {
+    for _ in 0..round_count { edit_round(edit list, edit rng, edit plain) }
+  })
+
+  if list.edition(basic) != plain { panic("the edits went wrong") }
+
+  full = options.configuration(options.names.map(name => name[..]))
+  timed("{round_count} translations", () => {
+    for _ in 0..round_count { _ = list.translate(basic, rng.below(plain.size), full) }
+  })
+
+  timed("the shortest and longest, with {list.condition_count()} conditions", () => {
+    for found in [list.shortest(), list.longest()] {
+      if list.edition(found.configuration).size != found.size { panic("a size is wrong") }
+    }
+  })
+
+  // Parity has the longest text of any condition.
+  var parity = options.condition("never")
+  for name in names {
+    option = options.on(name)
+    parity = parity.or_else(option).and_also(parity.and_also(option).negated())
+  }
+
+  timed("writing and reading the longest condition", () => {
+    if options.condition("{parity}") != parity { panic("it didn't read back") }
+  })
+}
