@@ -1,6 +1,6 @@
 fn numbered_options(count: Size) -> Options {
   names = List.filled_by(count, n => "o{n}")
-  Options.new(names.map(name => name[..]))
+  Options.new(names)
 }
 
 test "a configuration has the options that were named, in any order" {

@@ -484,6 +484,7 @@ pub spec fn VariantList.landing(self, through: Configuration, position: Int, oth
   shown(@items[..index_of(@items, through.number, position) else @items.size], other).size
 }
 
+// Whether an edition is in scope, for an edit that is made through this configuration.
 pub spec fn Scope.reaches(self, through: Configuration, edition: Size) -> Bool {
   match self {
     :only_here => edition == through.number

@@ -28,7 +28,7 @@ fn edit_round(edit list: VariantList<Int>, edit rng: random.Rng, edit plain: Lis
 
 fn main() {
   names = List.filled_by(16, n => "o{n}")
-  options = Options.new(names.map(name => name[..]))
+  options = Options.new(names)
   var list = VariantList<Int>.new(options), rng = random.new(1)
   timed("{item_count} appends, each of a newly parsed condition", () => {
     for value in 0..item_count {
@@ -45,7 +45,7 @@ fn main() {
 
   if list.edition(basic) != plain { panic("the edits went wrong") }
 
-  full = options.configuration(options.names.map(name => name[..]))
+  full = options.configuration(options.names)
   timed("{round_count} translations", () => {
     for _ in 0..round_count { _ = list.translate(basic, rng.below(plain.size), full) }
   })
