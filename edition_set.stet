@@ -148,11 +148,6 @@ pub proof fn equivalent_sets_are_equal(a: EditionSet, b: EditionSet) {
   prove every at in 0..max(a.words.size, b.words.size) { a.word(at) == b.word(at) } by {
     words_agree(a, b, at)
   }
-
-  prove a.words.size == b.words.size by {
-    if a.words.size > 0 { words_agree(a, b, a.words.size - 1) }
-    if b.words.size > 0 { words_agree(a, b, b.words.size - 1) }
-  }
 }
 
 // If two words differed, then so would the sets, at the lowest bit that differs.

@@ -74,7 +74,6 @@ pub fn Item.remove_from(edit self, editions: EditionSet) {
 
   var kept = List<Version<T>>()
   for at, version in take @versions.take() {
-    invariant every each in kept { not each.editions.is_empty() }
     invariant every edition: Size {
       identical(
         values_of(kept, edition),
@@ -122,7 +121,6 @@ pub fn Item.join(edit self, edit pool: Pool) {
   }
 
   for at in 0..@versions.size {
-    invariant identical(self, old self)
     invariant every set: Frozen<EditionSet> {
       pool.uses_of(set) == (old pool).uses_of(set) + uses_among(@versions[..at], set)
     }

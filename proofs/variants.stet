@@ -91,7 +91,6 @@ proof fn moving_unseen<T: Owned>(
   claim identical(shown(after, edition), shown(before, edition))
 
   showing_nothing(passed_by(before, start, end), edition)
-  showing_nothing(before[start..start + 1], edition)
   if start < end {
     trading_places(before, after, start, start + 1, end + 1)
   } else {
@@ -122,14 +121,9 @@ proof fn moving_seen<T: Owned>(
   spec rest = before.without(start)
   splitting_at_an_item(before, start)
   inserting_an_item(rest, end, before[start])
-  prove identical(shown(rest, edition), values.without(position))
   prove shown(rest[..end], edition).size == shown(before[..end], edition).size by {
     if start < end {
       prove identical(rest[..end], before[..end + 1].without(start))
-      splitting_at_an_item(before[..end + 1], start)
-      splitting_at_an_item(before[..end + 1], end)
-    } else {
-      prove identical(rest[..end], before[..end])
     }
   }
 }
