@@ -23,6 +23,10 @@ OptionError is Shown {
 // The names of a list's options. Two Options are the same if they have the same names in the same
 // order, and a configuration or a condition may only be used with the options that it came from.
 pub type Options { pub readonly names: Frozen<List<Text>> } where names.size <= max_options
+  // A name picks just one option.
+  claim every at in 0..@names.size {
+    every earlier in 0..at { @names[earlier] != @names[at] }
+  }
 
 // A setting of every option, which picks one edition. Bit n of its number is option n.
 pub type Configuration { pub readonly options: Options, internal readonly number: Size }
@@ -40,6 +44,10 @@ pub Condition is Equal
 
 // A name is one word, with no spaces or parentheses, and isn't one of a condition's own words.
 pub fn Options.new(names: [Str]) -> Options fails OptionError {
+  claim if succeeds {
+    result.names.size == names.size and every at, name in names { result.names[at] == name }
+  }
+
   if names.size > max_options { fail :too_many(names.size) }
   for at, name in names {
     if not is_valid_name(name) { fail :bad_name(name) }
@@ -57,10 +65,20 @@ fn is_valid_name(name: Str) -> Bool {
   not name.is_empty() and name.chars.all(is_name_char) and not keywords.has(name)
 }
 
-pub fn Options.configuration_count(self) -> Size { 1 << @names.size }
+pub fn Options.configuration_count(self) -> Size {
+  claim result == 2.power(@names.size)
+
+  1 << @names.size
+}
 
 // Returns the configuration in which these options are on, and the rest are off.
 pub fn Options.configuration(self, names_on: [Str]) -> Configuration fails OptionError {
+  claim succeeds == every name in names_on { @has_name(name) }
+  claim if succeeds { result.options == self }
+  claim if succeeds {
+    every bit, name in @names { is_on_in(result.number, bit) == names_on.has(name) }
+  }
+
   var number = 0
   for name in names_on { number |= 1 << @bit_of(name) }
   @numbered(number)
@@ -68,6 +86,9 @@ pub fn Options.configuration(self, names_on: [Str]) -> Configuration fails Optio
 
 // Returns every configuration, counting up in binary with the first option as the lowest digit.
 pub fn Options.configurations(self) -> List<Configuration> {
+  claim result.size == @configuration_count()
+  claim every at, listed in result { listed.options == self and listed.number == at }
+
   List.filled_by(@configuration_count(), number => @numbered(number))
 }
 
@@ -84,6 +105,13 @@ fn Options.bit_of(self, name: Str) -> Size fails OptionError {
 }
 
 pub fn Configuration.is_on(self, name: Str) -> Bool fails OptionError {
+  claim succeeds == @options.has_name(name)
+  claim if succeeds {
+    every bit, known in @options.names {
+      if known == name { result == is_on_in(@number, bit) }
+    }
+  }
+
   @has_bit(@options.bit_of(name))
 }
 
@@ -109,6 +137,7 @@ Configuration is Shown {
 
 pub fn Configuration.meets(self, condition: Condition) -> Bool {
   require condition.options == @options
+  claim result == condition.editions.has(@number)
 
   condition.editions.has(@number)
 }
@@ -133,7 +162,17 @@ pub fn Options.always(self) -> Condition {
 
 // Returns the condition that this option is on.
 pub fn Options.on(self, name: Str) -> Condition fails OptionError {
+  claim succeeds == @has_name(name)
   claim if succeeds { result.options == self }
+  claim if succeeds {
+    every bit, known in @names {
+      if known == name {
+        every edition in 0..@configuration_count() {
+          result.editions.has(edition) == is_on_in(edition, bit)
+        }
+      }
+    }
+  }
 
   @condition_of(Frozen.of(EditionSet.with_bit(@bit_of(name), @configuration_count())))
 }
@@ -176,4 +215,15 @@ pub fn Condition.or_else(self, other: Condition) -> Condition {
 }
 
 // Returns false if no configuration meets the condition.
-pub fn Condition.can_be_met(self) -> Bool { not @editions.is_empty() }
+pub fn Condition.can_be_met(self) -> Bool {
+  claim result == any edition: Size { @editions.has(edition) }
+
+  not @editions.is_empty()
+}
+
+pub spec fn Options.has_name(self, name: Str) -> Bool {
+  any known in @names { known == name }
+}
+
+// Whether the option that has this place among the names is on in an edition.
+pub spec fn is_on_in(edition: Int, bit: Int) -> Bool { 0 <= bit < 64 and (edition >> bit) & 1 == 1 }

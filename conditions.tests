@@ -11,6 +11,19 @@ test "a configuration has the options that were named, in any order" {
   expect "{chosen}" == "[pro, größe]"
 }
 
+test "each of the most options has a setting and a condition of its own" {
+  options = numbered_options(16)
+  for name in options.names {
+    others = options.names.filter(other => other != name)
+    (alone, without) = (options.configuration([name]), options.configuration(others))
+    expect alone.names_on() == [name] and without.names_on() == others
+    for other in options.names {
+      expect alone.meets(options.on(other)) == (other == name)
+      expect without.meets(options.on(other)) == (other != name)
+    }
+  }
+}
+
 test "configurations are listed in binary order" {
   expect Options.new(["a", "b"]).configurations().map(c => "{c}") == ["[]", "[a]", "[b]", "[a, b]"]
   expect Options.new([]).configurations().size == 1

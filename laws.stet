@@ -1,5 +1,12 @@
 // Laws that compare several calls. This file is only here for its proofs, so users can't import it.
-import ./variants { Configuration, VariantList }
+import ./variants { Configuration, Options, VariantList }
+
+// An option is on, and its condition is met, just where the user named it.
+pub proof fn names_pick_their_editions(options: Options, names_on: [Str], name: Str) {
+  require options.has_name(name), every chosen in names_on { options.has_name(chosen) }
+  claim options.configuration(names_on).is_on(name) == names_on.has(name)
+  claim options.configuration(names_on).meets(options.on(name)) == names_on.has(name)
+}
 
 // Two items appear in the same relative order in every edition that has both.
 pub proof fn editions_agree_on_order(
