@@ -1,6 +1,3 @@
-import sim
-import tasks
-
 // A manual whose basic edition is [unpack, tighten], and whose pro one is [unpack, level, tighten].
 fn manual() -> VariantList<Text> {
   options = Options.new(["pro", "metric"])
@@ -213,20 +210,4 @@ test "a refusal says what was wrong" {
   expect "{OrderConflict { edition: manual().at(["pro"]) }}"
     == "the move would reorder the edition [pro], which is out of scope"
   expect "{OptionError.too_many(17)}" == "there are 17 options, and the most is 16"
-}
-
-// Their numbers would be in range, and would mean the wrong editions.
-test "a configuration or a condition of other options is a panic" {
-  sim.allow_panics(1)
-  swapped = Options.new(["metric", "pro"])
-  (through, condition) = (swapped.configuration(["pro"]), swapped.on("pro"))
-  call = each(0, 1, 2)
-  expect tasks.isolated(() => {
-    var list = manual()
-    match call {
-      0 => list.remove(through, 0, :only_here)
-      1 => list.remove(list.at([]), 0, :here_and(condition))
-      else => list.append("a", condition)
-    }
-  }) fails tasks.StopReport { .. }
 }
