@@ -359,6 +359,20 @@ pub fn VariantList.move(edit self, through: Configuration, position: Int, target
   spec before = (old self).values(through.number)
   claim (fails OutOfRange) == not (0 <= position < before.size and 0 <= target < before.size)
   claim if scope is :everywhere { never fails OrderConflict }
+  claim if fails OrderConflict { edition } {
+    edition.options == @options
+      and not scope.reaches(through, edition.number)
+      and (old self).would_reorder(through, position, target, edition.number)
+  }
+
+  claim if succeeds {
+    every edition: Size {
+      if (old self).would_reorder(through, position, target, edition) {
+        scope.reaches(through, edition)
+      }
+    }
+  }
+
   claim @options == old @options and if fails { identical(self, old self) }
   claim every edition: Size {
     if not scope.reaches(through, edition) {
@@ -370,23 +384,41 @@ pub fn VariantList.move(edit self, through: Configuration, position: Int, target
     identical(@values(through.number), inserted(before.without(position), target, before[position]))
   }
 
+  claim if succeeds {
+    every edition: Size {
+      identical(@values(edition), (old self).values_after_move(through, position, target, edition))
+    }
+  }
+
   (start, end) = (@item_index(through, position), @item_index(through, target))
   out_of_scope = @items[start].editions().difference(scope.editions(through))
   for item in passed_by(@items, start, end) {
     if item.find_edition(out_of_scope) is some(number) {
+      proof passing_reorders(self, through, position, target, start, end, number)
       fail OrderConflict { edition: @options.numbered(number) }
     }
   }
 
+  prove every edition: Size {
+    if @would_reorder(through, position, target, edition) { scope.reaches(through, edition) }
+  } by {
+    passing_reorders(self, through, position, target, start, end, edition)
+  }
+
   proof splitting_at_an_item(@items, start)
-  moved = @items.remove(start)
-  proof inserting_an_item(@items, end, moved)
-  @items.insert(end, moved)
+  item = @items.remove(start)
+  proof inserting_an_item(@items, end, item)
+  @items.insert(end, item)
   prove every edition: Size {
     shown(@items, edition).size == shown(old @items, edition).size
   }
 
-  proof moving_seen(old @items, @items, start, end, through.number)
+  prove every edition: Size {
+    identical(@values(edition), (old self).values_after_move(through, position, target, edition))
+  } by {
+    moving_seen(old self, @items, through, position, target, start, end, edition)
+  }
+
   prove every edition: Size {
     if not scope.reaches(through, edition) {
       identical(@values(edition), (old self).values(edition))
@@ -484,6 +516,49 @@ pub spec fn VariantList.landing(self, through: Configuration, position: Int, oth
   shown(@items[..index_of(@items, through.number, position) else @items.size], other).size
 }
 
+// Where a move puts its item in another edition that has it, which is just past the target's place.
+pub spec fn VariantList.destination(
+  self,
+  through: Configuration,
+  position: Int,
+  target: Int,
+  other: Size,
+) -> Int {
+  before_target = @landing(through, target, other)
+  if position < target and not @is_shared(through, target, other) {
+    before_target - 1
+  } else {
+    before_target
+  }
+}
+
+pub spec fn VariantList.values_after_move(
+  self,
+  through: Configuration,
+  position: Int,
+  target: Int,
+  other: Size,
+) -> [T] {
+  if not @is_shared(through, position, other) { return @values(other) }
+  moved(
+    @values(other),
+    @landing(through, position, other),
+    @destination(through, position, target, other),
+  )
+}
+
+// Whether a move would put its item at a different position of another edition.
+pub spec fn VariantList.would_reorder(
+  self,
+  through: Configuration,
+  position: Int,
+  target: Int,
+  other: Size,
+) -> Bool {
+  @is_shared(through, position, other)
+    and @destination(through, position, target, other) != @landing(through, position, other)
+}
+
 // Whether an edition is in scope, for an edit that is made through this configuration.
 pub spec fn Scope.reaches(self, through: Configuration, edition: Size) -> Bool {
   match self {
@@ -495,6 +570,14 @@ pub spec fn Scope.reaches(self, through: Configuration, edition: Size) -> Bool {
 
 spec fn inserted<T: Exact>(values: [T], position: Int, value: T) -> [T] {
   if 0 <= position <= values.size { values[..position] + [value] + values[position..] } else { [] }
+}
+
+spec fn moved<T: Exact>(values: [T], position: Int, target: Int) -> [T] {
+  if 0 <= position < values.size {
+    inserted(values.without(position), target, values[position])
+  } else {
+    []
+  }
 }
 
 spec fn shown<T: Owned>(items: [Item<T>], edition: Size) -> [T] {

@@ -172,6 +172,14 @@ test "a move is refused if it would reorder an edition that's out of scope" {
   expect all_editions(list) == all_editions(manual())
 }
 
+test "a conflict names an edition that would be reordered, and not just one that has the item" {
+  var list = manual()
+  (position, target) = each((0, 1), (2, 1))
+  expect list.move(list.at(["pro"]), position, target, :only_here) fails OrderConflict {
+    edition: list.at(["pro", "metric"]),
+  }
+}
+
 test "a shared item may pass items that only the editions in scope have" {
   var list = manual()
   list.move(list.at(["pro"]), 0, 1, :here_and(list.options.on("pro")))

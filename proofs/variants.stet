@@ -73,7 +73,7 @@ proof fn trading_places<T: Owned>(
 }
 
 proof fn showing_nothing<T: Owned>(items: [Item<T>], edition: Size) {
-  claim if every item in items { not item.is_in(edition) } { shown(items, edition).size == 0 }
+  claim (shown(items, edition).size == 0) == every item in items { not item.is_in(edition) }
 }
 
 // A move leaves an edition alone if it lacks the item, or all of those that are passed.
@@ -98,32 +98,63 @@ proof fn moving_unseen<T: Owned>(
   }
 }
 
-// In an edition that has both the item and its target, it's an ordinary list's move.
+// In an edition that has the item, it's an ordinary list's move.
 proof fn moving_seen<T: Owned>(
-  before: [Item<T>],
+  list: VariantList<T>,
   after: [Item<T>],
+  through: Configuration,
+  position: Int,
+  target: Int,
   start: Size,
   end: Size,
   edition: Size,
 ) {
-  require start < before.size, end < before.size
-  require identical(after, inserted(before.without(start), end, before[start]))
-  require before[start].is_in(edition), before[end].is_in(edition)
+  require index_of(list.items, through.number, position) == start
+  require index_of(list.items, through.number, target) == end
+  require identical(after, inserted(list.items.without(start), end, list.items[start]))
+  claim identical(shown(after, edition), list.values_after_move(through, position, target, edition))
 
-  spec values = shown(before, edition)
-  spec position = shown(before[..start], edition).size
-  claim position < values.size
-  claim identical(
-    shown(after, edition),
-    inserted(values.without(position), shown(before[..end], edition).size, values[position]),
-  )
-
-  spec rest = before.without(start)
-  splitting_at_an_item(before, start)
-  inserting_an_item(rest, end, before[start])
-  prove shown(rest[..end], edition).size == shown(before[..end], edition).size by {
-    if start < end {
-      prove identical(rest[..end], before[..end + 1].without(start))
+  spec before = list.items
+  if before[start].is_in(edition) {
+    spec rest = before.without(start)
+    splitting_at_an_item(before, start)
+    inserting_an_item(rest, end, before[start])
+    prove (position < target) == (start < end)
+    prove shown(rest[..end], edition).size
+        == list.destination(through, position, target, edition) by {
+      if start < end {
+        prove identical(rest[..end], before[..end + 1].without(start))
+      }
     }
+  } else {
+    moving_unseen(before, after, start, end, edition)
+  }
+}
+
+// An item changes its position in just those editions that have one of the items that it passes.
+proof fn passing_reorders<T: Owned>(
+  list: VariantList<T>,
+  through: Configuration,
+  position: Int,
+  target: Int,
+  start: Size,
+  end: Size,
+  edition: Size,
+) {
+  require index_of(list.items, through.number, position) == start
+  require index_of(list.items, through.number, target) == end
+  claim list.would_reorder(through, position, target, edition)
+    == (list.items[start].is_in(edition)
+      and any item in passed_by(list.items, start, end) { item.is_in(edition) })
+
+  spec items = list.items
+  spec passed = passed_by(items, start, end)
+  showing_nothing(passed, edition)
+  if start < end {
+    prove identical(items[..end + 1], items[..start] + [items[start]] + passed)
+    prove shown(items[..end + 1], edition).size
+      == shown(items[..end], edition).size + Int(items[end].is_in(edition))
+  } else {
+    prove identical(items[..start], items[..end] + passed)
   }
 }

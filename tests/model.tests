@@ -114,7 +114,8 @@ fn take_step(edit list: VariantList<Int>, edit grid: Grid, step: Step, value: In
         .filled_by(count, edition => edition)
         .filter(edition => moved.ids(edition) != grid.ids(edition))
       if changed.any(edition => not reach[edition]) {
-        expect list.move(through, position, target, scope) fails OrderConflict { .. }
+        expect list.move(through, position, target, scope) fails OrderConflict { edition: named }
+          and changed.any(edition => not reach[edition] and configurations[edition] == named)
       } else {
         list.move(through, position, target, scope)
         grid = moved
