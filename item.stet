@@ -162,7 +162,7 @@ pub fn Item.leave(self, edit pool: Pool) {
 // What the item adds to an edition: its value there, or nothing.
 pub spec fn Item.shown_in(self, edition: Size) -> [T] { values_of(@versions, edition) }
 
-spec fn values_of<T: Owned>(versions: [Version<T>], edition: Size) -> [T] {
+pub spec fn values_of<T: Owned>(versions: [Version<T>], edition: Size) -> [T] {
   versions.flat_map(version => if version.editions.has(edition) { [version.value] } else { [] })
 }
 

@@ -8,7 +8,7 @@ part proofs/variants
 import scan
 import ./conditions
 import ./edition_set { EditionSet }
-import ./item { Item }
+import ./item { Item, values_of }
 import ./pool { Pool }
 
 pub type Options = conditions.Options
@@ -122,6 +122,12 @@ pub fn VariantList.get(self, through: Configuration, position: Int) -> read T? {
 // Returns the condition under which the item at this position is present, with any value.
 pub fn VariantList.condition_at(self, through: Configuration, position: Int) -> Condition? {
   require through.options == @options
+  claim (result is not none) == (0 <= position < @values(through.number).size)
+  claim if result is some(condition) {
+    condition.options == @options and every edition: Size {
+      condition.editions.has(edition) == @is_shared(through, position, edition)
+    }
+  }
 
   item = @items[try index_of(@items, through.number, position)]
   @options.condition_of(Frozen.of(item.editions()))
@@ -133,6 +139,7 @@ pub fn VariantList.shortest(self) -> EditionSize {
   claim result.configuration.options == @options
   claim result.size == @values(result.configuration.number).size
   claim every edition in 0..@options.configuration_count() { result.size <= @values(edition).size }
+  claim every earlier in 0..result.configuration.number { result.size < @values(earlier).size }
 
   sizes = @pool.counts(@options.configuration_count())
   number = sizes.find_min_by(size => size) else panic("there's always a configuration")
@@ -144,6 +151,7 @@ pub fn VariantList.longest(self) -> EditionSize {
   claim result.configuration.options == @options
   claim result.size == @values(result.configuration.number).size
   claim every edition in 0..@options.configuration_count() { result.size >= @values(edition).size }
+  claim every earlier in 0..result.configuration.number { result.size > @values(earlier).size }
 
   sizes = @pool.counts(@options.configuration_count())
   number = sizes.find_max_by(size => size) else panic("there's always a configuration")
@@ -153,9 +161,25 @@ pub fn VariantList.longest(self) -> EditionSize {
 // Returns the whole list, with its conditions. An item that was replaced in only some editions has
 // an entry for each of its values.
 pub fn VariantList.entries<T: Owned + Copy>(self) -> List<Entry<T>> {
+  claim every edition: Size { identical(selected(result, edition), @values(edition)) }
+  claim every entry in result {
+    entry.condition.options == @options and entry.condition.can_be_met()
+  }
+
   var entries = List<Entry<T>>()
   for index, item in @items {
-    for version in item.versions {
+    invariant every edition: Size {
+      identical(selected(entries, edition), shown(@items[..index], edition))
+    }
+
+    for at, version in item.versions {
+      invariant every edition: Size {
+        identical(
+          selected(entries, edition),
+          shown(@items[..index], edition) + values_of(item.versions[..at], edition),
+        )
+      }
+
       entries.push(Entry {
         item: index,
         condition: @options.condition_of(version.editions),
@@ -578,6 +602,11 @@ spec fn moved<T: Exact>(values: [T], position: Int, target: Int) -> [T] {
   } else {
     []
   }
+}
+
+// The values of the entries whose conditions an edition meets.
+spec fn selected<T: Owned>(entries: [Entry<T>], edition: Size) -> [T] {
+  entries.flat_map(entry => if entry.condition.editions.has(edition) { [entry.value] } else { [] })
 }
 
 spec fn shown<T: Owned>(items: [Item<T>], edition: Size) -> [T] {

@@ -6,6 +6,8 @@ import variants { Condition, Options, OrderConflict, OutOfRange, Place, Scope, V
 type Row { id: Int, cells: List<Int?> }
 type Grid { rows: List<Row> = [] }
 
+fn Row.distinct_values(self) -> Set<Int> { Set.of(@cells.filter_map(cell => cell)) }
+
 fn Grid.rows_in(self, edition: Int) -> List<Int> {
   List.filled_by(@rows.size, row => row).filter(row => @rows[row].cells[edition] is not none)
 }
@@ -28,9 +30,7 @@ fn Grid.overwrite(edit self, row: Int, value: Int?, reach: [Bool]) {
 fn Grid.conditions(self) -> Set<List<Bool>> {
   var conditions = Set<List<Bool>>()
   for row in @rows {
-    for value in Set.of(row.cells.filter_map(cell => cell)) {
-      conditions.add(row.cells.map(cell => cell == value))
-    }
+    for value in row.distinct_values() { conditions.add(row.cells.map(cell => cell == value)) }
   }
 
   conditions
@@ -145,6 +145,16 @@ fn expect_same(list: VariantList<Int>, grid: Grid) {
   expect list.condition_count() == grid.conditions().size
 }
 
+// Checks that there's an entry for each of a row's values, under the editions that show it.
+fn expect_same_entries(list: VariantList<Int>, grid: Grid) {
+  (entries, configurations) = (list.entries(), list.options.configurations())
+  expect entries.size == grid.rows.sum(row => row.distinct_values().size)
+  for entry in entries {
+    expect configurations.map(configuration => configuration.meets(entry.condition))
+      == grid.rows[entry.item].cells.map(cell => cell == entry.value)
+  }
+}
+
 // Checks each way of reading by position, from one edition and toward another.
 fn expect_same_positions(list: VariantList<Int>, grid: Grid, here: Int, there: Int) {
   configurations = list.options.configurations()
@@ -175,6 +185,7 @@ fn expect_agreement(names: [Str], steps: [Step]) {
   for value, step in steps {
     take_step(edit list, edit grid, step, value)
     expect_same(list, grid)
+    expect_same_entries(list, grid)
     expect_same_positions(list, grid, Int(step.edition) % count, Int(step.position) % count)
   }
 }
