@@ -171,3 +171,11 @@ pub spec fn Item.uses_of(self, set: Frozen<EditionSet>) -> Int { uses_among(@ver
 spec fn uses_among<T: Owned>(versions: [Version<T>], set: Frozen<EditionSet>) -> Int {
   versions.count(version => version.editions == set)
 }
+
+pub proof fn some_edition_has<T: Owned>(item: Item<T>) {
+  claim item.versions.size == 0 or any edition: Size { item.is_in(edition) }
+
+  if item.versions.first() is some(version) {
+    prove item.find_edition(version.editions) is some(edition) and item.is_in(edition)
+  }
+}

@@ -8,7 +8,7 @@ part proofs/variants
 import scan
 import ./conditions
 import ./edition_set { EditionSet }
-import ./item { Item, values_of }
+import ./item { Item, some_edition_has, values_of }
 import ./pool { Pool }
 
 pub type Options = conditions.Options
@@ -81,6 +81,12 @@ pub fn VariantList.append(edit self, take value: T, condition: Condition) {
       @values(edition),
       (old self).values(edition) + if condition.editions.has(edition) { [old value] } else { [] },
     )
+  }
+
+  claim every edition: Size {
+    @presence(edition)
+      == (old self).presence(edition)
+        + if condition.can_be_met() { [condition.editions.has(edition)] } else { [] }
   }
 
   if not condition.can_be_met() { return }
@@ -275,6 +281,16 @@ pub fn VariantList.insert(
     }
   }
 
+  claim if succeeds {
+    every edition: Size {
+      @presence(edition) == inserted(
+        (old self).presence(edition),
+        (old self).slot(through, position),
+        scope.reaches(through, edition),
+      )
+    }
+  }
+
   index = @gap_index(through, position)
   var item = Item.new(value, scope.editions(through))
   item.join(edit @pool)
@@ -314,6 +330,26 @@ pub fn VariantList.remove(edit self, through: Configuration, position: Int, scop
     }
   }
 
+  spec slot = (old self).slot(through, position)
+  spec is_gone = every edition: Size {
+    if (old self).is_shared(through, position, edition) { scope.reaches(through, edition) }
+  }
+
+  claim if succeeds and is_gone {
+    every edition: Size {
+      @presence(edition) == (old self).presence(edition).without(slot)
+    }
+  }
+
+  claim if succeeds and not is_gone {
+    every edition: Size {
+      @presence(edition) == (old self).presence(edition).with_item_at(
+        slot,
+        (old self).is_shared(through, position, edition) and not scope.reaches(through, edition),
+      )
+    }
+  }
+
   index = @item_index(through, position)
   proof splitting_at_an_item(@items, index)
   edit item = @items[index]
@@ -321,6 +357,7 @@ pub fn VariantList.remove(edit self, through: Configuration, position: Int, scop
   item.remove_from(scope.editions(through))
   item.join(edit @pool)
   proof splitting_at_an_item(@items, index)
+  proof some_edition_has(@items[index])
   if @items[index].versions.is_empty() { _ = @items.remove(index) }
 }
 
@@ -364,6 +401,8 @@ pub fn VariantList.replace(
       }
     }
   }
+
+  claim every edition: Size { @presence(edition) == (old self).presence(edition) }
 
   index = @item_index(through, position)
   proof splitting_at_an_item(@items, index)
@@ -411,6 +450,16 @@ pub fn VariantList.move(edit self, through: Configuration, position: Int, target
   claim if succeeds {
     every edition: Size {
       identical(@values(edition), (old self).values_after_move(through, position, target, edition))
+    }
+  }
+
+  claim if succeeds {
+    every edition: Size {
+      @presence(edition) == moved(
+        (old self).presence(edition),
+        (old self).slot(through, position),
+        (old self).slot(through, target),
+      )
     }
   }
 
@@ -525,6 +574,17 @@ fn index_of<T: Owned>(items: [Item<T>], edition: Size, position: Int) -> Size? {
 // The claims above describe a list by its editions' values, as these define them.
 pub spec fn VariantList.values(self, edition: Size) -> [T] { shown(@items, edition) }
 
+// Whether an edition has each of the stored items. Values can't show that two editions have the
+// same item, so each edit also claims what it does to this.
+pub spec fn VariantList.presence(self, edition: Size) -> [Bool] {
+  @items.map(item => item.is_in(edition))
+}
+
+// How many stored items come before the one at this position, or before the end.
+pub spec fn VariantList.slot(self, through: Configuration, position: Int) -> Size {
+  index_of(@items, through.number, position) else @items.size
+}
+
 // Whether another edition also has the item that's at this position.
 pub spec fn VariantList.is_shared(
   self,
@@ -537,7 +597,7 @@ pub spec fn VariantList.is_shared(
 
 // How many of another edition's items come before the item at this position, or before the end.
 pub spec fn VariantList.landing(self, through: Configuration, position: Int, other: Size) -> Int {
-  shown(@items[..index_of(@items, through.number, position) else @items.size], other).size
+  shown(@items[..@slot(through, position)], other).size
 }
 
 // Where a move puts its item in another edition that has it, which is just past the target's place.

@@ -76,6 +76,10 @@ proof fn showing_nothing<T: Owned>(items: [Item<T>], edition: Size) {
   claim (shown(items, edition).size == 0) == every item in items { not item.is_in(edition) }
 }
 
+proof fn showing_no_more<T: Owned>(items: [Item<T>], edition: Size) {
+  claim shown(items, edition).size <= items.size
+}
+
 // A move leaves an edition alone if it lacks the item, or all of those that are passed.
 proof fn moving_unseen<T: Owned>(
   before: [Item<T>],
@@ -95,6 +99,31 @@ proof fn moving_unseen<T: Owned>(
     trading_places(before, after, start, start + 1, end + 1)
   } else {
     trading_places(before, after, end, start, start + 1)
+  }
+}
+
+proof fn keeping_order<T: Owned>(items: [Item<T>], edition: Size, a: Size, b: Size) {
+  require a < items.size, b < items.size, items[a].is_in(edition), items[b].is_in(edition)
+  claim (a < b) == (shown(items[..a], edition).size < shown(items[..b], edition).size)
+
+  if a < b { splitting_at_an_item(items[..b], a) }
+  if b < a { splitting_at_an_item(items[..a], b) }
+}
+
+proof fn counting_without_an_item<T: Owned>(
+  items: [Item<T>],
+  start: Size,
+  end: Size,
+  edition: Size,
+) {
+  require start < items.size, end < items.size, items[start].is_in(edition)
+  claim shown(items.without(start)[..end], edition).size
+    == shown(items[..end], edition).size - Int(start < end and not items[end].is_in(edition))
+
+  if start < end {
+    prove identical(items.without(start)[..end], items[..end + 1].without(start))
+    splitting_at_an_item(items[..end + 1], start)
+    splitting_at_an_item(items[..end + 1], end)
   }
 }
 
@@ -119,13 +148,8 @@ proof fn moving_seen<T: Owned>(
     spec rest = before.without(start)
     splitting_at_an_item(before, start)
     inserting_an_item(rest, end, before[start])
-    prove (position < target) == (start < end)
-    prove shown(rest[..end], edition).size
-        == list.destination(through, position, target, edition) by {
-      if start < end {
-        prove identical(rest[..end], before[..end + 1].without(start))
-      }
-    }
+    keeping_order(before, through.number, start, end)
+    counting_without_an_item(before, start, end, edition)
   } else {
     moving_unseen(before, after, start, end, edition)
   }
@@ -156,5 +180,26 @@ proof fn passing_reorders<T: Owned>(
       == shown(items[..end], edition).size + Int(items[end].is_in(edition))
   } else {
     prove identical(items[..start], items[..end] + passed)
+  }
+}
+
+// Counting an edition's items up to one that it has gives the position that finds that item again.
+internal proof fn landing_on_an_item<T: Owned>(
+  list: VariantList<T>,
+  through: Configuration,
+  position: Int,
+  other: Configuration,
+) {
+  claim if list.is_shared(through, position, other.number) {
+    list.slot(other, list.landing(through, position, other.number)) == list.slot(through, position)
+  }
+
+  if list.is_shared(through, position, other.number) {
+    spec index = list.slot(through, position)
+    splitting_at_an_item(list.items, index)
+    showing_no_more(list.items[..index], other.number)
+    spec found = list.slot(other, list.landing(through, position, other.number))
+    keeping_order(list.items, other.number, found, index)
+    keeping_order(list.items, other.number, index, found)
   }
 }
