@@ -66,6 +66,8 @@ pub fn Pool.counts(self, edition_count: Size) -> List<Int> {
   totals
 }
 
+pub spec fn Pool.sets(self) -> [Frozen<EditionSet>] { @uses.keys() }
+
 pub spec fn Pool.uses_of(self, set: Frozen<EditionSet>) -> Int { @uses.get(set) else 0 }
 
 pub spec fn Pool.uses_in(self, edition: Size) -> Int {

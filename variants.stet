@@ -198,10 +198,19 @@ pub fn VariantList.entries<T: Owned + Copy>(self) -> List<Entry<T>> {
 }
 
 // Returns how many items there are in all. One that several editions have counts once.
-pub fn VariantList.item_count(self) -> Size { @items.size }
+pub fn VariantList.item_count(self) -> Size {
+  claim every edition: Size { result == @presence(edition).size }
+
+  @items.size
+}
 
 // Returns how many different conditions are stored.
-pub fn VariantList.condition_count(self) -> Size { @pool.size() }
+pub fn VariantList.condition_count(self) -> Size {
+  claim result == @stored_conditions().size
+  claim every set: Frozen<EditionSet> { @stored_conditions().count_of(set) == Int(@is_in_use(set)) }
+
+  @pool.size()
+}
 
 // Returns where the item at a position of one edition is in another edition.
 pub fn VariantList.translate(
@@ -583,6 +592,13 @@ pub spec fn VariantList.presence(self, edition: Size) -> [Bool] {
 // How many stored items come before the one at this position, or before the end.
 pub spec fn VariantList.slot(self, through: Configuration, position: Int) -> Size {
   index_of(@items, through.number, position) else @items.size
+}
+
+spec fn VariantList.stored_conditions(self) -> [Frozen<EditionSet>] { @pool.sets() }
+
+// Whether some value is shown in exactly these editions.
+spec fn VariantList.is_in_use(self, set: Frozen<EditionSet>) -> Bool {
+  any item in @items { item.uses_of(set) > 0 }
 }
 
 // Whether another edition also has the item that's at this position.
