@@ -44,6 +44,9 @@ pub Condition is Equal
 
 // A name is one word, with no spaces or parentheses, and isn't one of a condition's own words.
 pub fn Options.new(names: [Str]) -> Options fails OptionError {
+  claim succeeds
+    == (names.size <= 16
+      and every at, name in names { is_valid_name(name) and not names[..at].has(name) })
   claim if succeeds {
     result.names.size == names.size and every at, name in names { result.names[at] == name }
   }

@@ -41,6 +41,38 @@ test "a name that a condition couldn't spell is refused" {
   expect Options.new(["pro", name]) fails :bad_name(name)
 }
 
+test "a name may have any character but a space or a parenthesis, and reads back" {
+  spaces = " \t\n\u{b}\u{c}\r\u{85}\u{a0}\u{2028}\u{3000}"
+  for code in List.filled_by(256, n => n) + [0x2028, 0x3000, 0x4e2d, 0xfeff, 0x1f600] {
+    c = try Char.of(u32(code))
+    for name in ["{c}", "{c}pro", "pro{c}", "pro{c}{c}pro"] {
+      if "{spaces}()".contains("{c}") {
+        expect Options.new(["pro", name]) fails :bad_name(name)
+      } else {
+        expect_told_apart("pro", name)
+      }
+    }
+  }
+}
+
+test "case matters in a name, however long it is" {
+  expect_told_apart("pro", each("Pro", "And", "OR", "Not", "Always", "NEVER"))
+  expect_told_apart("x".repeat(1000) + "a", "x".repeat(1000) + "A")
+}
+
+fn expect_told_apart(first: Str, second: Str) {
+  options = Options.new([first, second])
+  condition = options.on(first).and_also(options.on(second).negated())
+  expect "{condition}" == "{first} and not {second}"
+  expect options.condition("{condition}") == condition
+  expect options.condition(second) == options.on(second)
+}
+
+test "a refused name's message says what's wrong with it" {
+  expect "{OptionError.bad_name("a b")}" == "`a b` can't be an option's name"
+  expect "{OptionError.repeated("pro")}" == "two options are named `pro`"
+}
+
 test "options are few, and all different" {
   expect Options.new(["a", "b", "a"]) fails :repeated("a")
   expect numbered_options(16).configuration_count() == 65_536
@@ -111,6 +143,8 @@ test refusal {
 
 test "deep parentheses are refused, and long chains aren't" {
   expect refusal("(".repeat(200) + "pro" + ")".repeat(200)) == "accepted"
+  expect refusal("(".repeat(250) + "pro" + ")".repeat(250)) == "accepted"
+  expect refusal("(".repeat(260) + "pro" + ")".repeat(260)) == "too deep"
   expect refusal("(".repeat(100_000)) == "too deep"
   expect refusal("not ".repeat(1000) + "pro" + " or pro".repeat(1000)) == "accepted"
 }
