@@ -179,3 +179,12 @@ pub proof fn some_edition_has<T: Owned>(item: Item<T>) {
     prove item.find_edition(version.editions) is some(edition) and item.is_in(edition)
   }
 }
+
+pub proof fn showing_a_version<T: Owned>(item: Item<T>, at: Size) {
+  require at < item.versions.size
+  claim every edition: Size {
+    if item.versions[at].editions.has(edition) {
+      identical(item.shown_in(edition), [item.versions[at].value])
+    }
+  }
+}

@@ -8,7 +8,7 @@ part proofs/variants
 import scan
 import ./conditions
 import ./edition_set { EditionSet }
-import ./item { Item, some_edition_has, values_of }
+import ./item { Item, showing_a_version, some_edition_has, values_of }
 import ./pool { Pool }
 
 pub type Options = conditions.Options
@@ -172,11 +172,15 @@ pub fn VariantList.entries<T: Owned + Copy>(self) -> List<Entry<T>> {
     entry.condition.options == @options and entry.condition.can_be_met()
   }
 
+  claim every entry in result { @holds(entry) }
+
   var entries = List<Entry<T>>()
   for index, item in @items {
     invariant every edition: Size {
       identical(selected(entries, edition), shown(@items[..index], edition))
     }
+
+    invariant every entry in entries { @holds(entry) }
 
     for at, version in item.versions {
       invariant every edition: Size {
@@ -186,11 +190,14 @@ pub fn VariantList.entries<T: Owned + Copy>(self) -> List<Entry<T>> {
         )
       }
 
-      entries.push(Entry {
-        item: index,
-        condition: @options.condition_of(version.editions),
-        value: version.value,
-      })
+      invariant every entry in entries { @holds(entry) }
+
+      condition = @options.condition_of(version.editions)
+      entry = Entry { item: index, condition, value: version.value }
+      proof showing_a_version(item, at)
+      proof selecting_one_more(entries, entry)
+      prove @holds(entry)
+      entries.push(entry)
     }
   }
 
@@ -221,6 +228,10 @@ pub fn VariantList.translate(
 ) -> Place fails OutOfRange {
   require through.options == @options, other.options == @options
   claim succeeds == (0 <= position < @values(through.number).size)
+  claim if fails OutOfRange { position: refused, size } {
+    refused == position and size == @values(through.number).size
+  }
+
   claim if succeeds {
     match result {
       :at(there) => @is_shared(through, position, other.number)
@@ -245,6 +256,10 @@ pub fn VariantList.translate_gap(
 ) -> Size fails OutOfRange {
   require through.options == @options, other.options == @options
   claim succeeds == (0 <= position <= @values(through.number).size)
+  claim if fails OutOfRange { position: refused, size } {
+    refused == position and size == @values(through.number).size
+  }
+
   claim if succeeds { result == @landing(through, position, other.number) }
 
   count_in(@items[..@gap_index(through, position)], other.number)
@@ -261,6 +276,10 @@ pub fn VariantList.insert(
 ) fails OutOfRange {
   require through.options == @options, scope.suits(@options)
   claim succeeds == (0 <= position <= (old self).values(through.number).size)
+  claim if fails OutOfRange { position: refused, size } {
+    refused == position and size == (old self).values(through.number).size
+  }
+
   claim @options == old @options and if fails { identical(self, old self) }
   claim every edition: Size {
     if not scope.reaches(through, edition) {
@@ -313,6 +332,10 @@ pub fn VariantList.remove(edit self, through: Configuration, position: Int, scop
     fails OutOfRange {
   require through.options == @options, scope.suits(@options)
   claim succeeds == (0 <= position < (old self).values(through.number).size)
+  claim if fails OutOfRange { position: refused, size } {
+    refused == position and size == (old self).values(through.number).size
+  }
+
   claim @options == old @options and if fails { identical(self, old self) }
   claim every edition: Size {
     if not scope.reaches(through, edition) {
@@ -381,6 +404,10 @@ pub fn VariantList.replace(
 ) fails OutOfRange {
   require through.options == @options, scope.suits(@options)
   claim succeeds == (0 <= position < (old self).values(through.number).size)
+  claim if fails OutOfRange { position: refused, size } {
+    refused == position and size == (old self).values(through.number).size
+  }
+
   claim @options == old @options and if fails { identical(self, old self) }
   claim every edition: Size {
     if not scope.reaches(through, edition) {
@@ -430,6 +457,10 @@ pub fn VariantList.move(edit self, through: Configuration, position: Int, target
   require through.options == @options, scope.suits(@options)
   spec before = (old self).values(through.number)
   claim (fails OutOfRange) == not (0 <= position < before.size and 0 <= target < before.size)
+  claim if fails OutOfRange { position: refused, size } {
+    size == before.size and (refused == position or refused == target) and not (0 <= refused < size)
+  }
+
   claim if scope is :everywhere { never fails OrderConflict }
   claim if fails OrderConflict { edition } {
     edition.options == @options
@@ -599,6 +630,15 @@ spec fn VariantList.stored_conditions(self) -> [Frozen<EditionSet>] { @pool.sets
 // Whether some value is shown in exactly these editions.
 spec fn VariantList.is_in_use(self, set: Frozen<EditionSet>) -> Bool {
   any item in @items { item.uses_of(set) > 0 }
+}
+
+// Whether the item that an entry names has the entry's value, wherever its condition is met.
+spec fn VariantList.holds(self, entry: Entry<T>) -> Bool {
+  entry.item < @items.size and every edition: Size {
+    if entry.condition.editions.has(edition) {
+      identical(@items[entry.item].shown_in(edition), [entry.value])
+    }
+  }
 }
 
 // Whether another edition also has the item that's at this position.

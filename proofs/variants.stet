@@ -203,3 +203,13 @@ internal proof fn landing_on_an_item<T: Owned>(
     keeping_order(list.items, other.number, index, found)
   }
 }
+
+proof fn selecting_one_more<T: Owned>(entries: [Entry<T>], entry: Entry<T>) {
+  claim every edition: Size {
+    identical(
+      selected(entries + [entry], edition),
+      selected(entries, edition)
+        + if entry.condition.editions.has(edition) { [entry.value] } else { [] },
+    )
+  }
+}
