@@ -174,10 +174,6 @@ spec fn uses_among<T: Owned>(versions: [Version<T>], set: Frozen<EditionSet>) ->
 
 pub proof fn some_edition_has<T: Owned>(item: Item<T>) {
   claim item.versions.size == 0 or any edition: Size { item.is_in(edition) }
-
-  if item.versions.first() is some(version) {
-    prove item.find_edition(version.editions) is some(edition) and item.is_in(edition)
-  }
 }
 
 pub proof fn showing_a_version<T: Owned>(item: Item<T>, at: Size) {

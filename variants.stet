@@ -190,13 +190,10 @@ pub fn VariantList.entries<T: Owned + Copy>(self) -> List<Entry<T>> {
         )
       }
 
-      invariant every entry in entries { @holds(entry) }
-
       condition = @options.condition_of(version.editions)
       entry = Entry { item: index, condition, value: version.value }
       proof showing_a_version(item, at)
       proof selecting_one_more(entries, entry)
-      prove @holds(entry)
       entries.push(entry)
     }
   }

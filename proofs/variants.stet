@@ -107,7 +107,6 @@ proof fn keeping_order<T: Owned>(items: [Item<T>], edition: Size, a: Size, b: Si
   claim (a < b) == (shown(items[..a], edition).size < shown(items[..b], edition).size)
 
   if a < b { splitting_at_an_item(items[..b], a) }
-  if b < a { splitting_at_an_item(items[..a], b) }
 }
 
 proof fn counting_without_an_item<T: Owned>(
@@ -122,8 +121,6 @@ proof fn counting_without_an_item<T: Owned>(
 
   if start < end {
     prove identical(items.without(start)[..end], items[..end + 1].without(start))
-    splitting_at_an_item(items[..end + 1], start)
-    splitting_at_an_item(items[..end + 1], end)
   }
 }
 
@@ -175,11 +172,8 @@ proof fn passing_reorders<T: Owned>(
   spec passed = passed_by(items, start, end)
   showing_nothing(passed, edition)
   if start < end {
-    prove identical(items[..end + 1], items[..start] + [items[start]] + passed)
     prove shown(items[..end + 1], edition).size
       == shown(items[..end], edition).size + Int(items[end].is_in(edition))
-  } else {
-    prove identical(items[..start], items[..end] + passed)
   }
 }
 
@@ -200,7 +194,6 @@ internal proof fn landing_on_an_item<T: Owned>(
     showing_no_more(list.items[..index], other.number)
     spec found = list.slot(other, list.landing(through, position, other.number))
     keeping_order(list.items, other.number, found, index)
-    keeping_order(list.items, other.number, index, found)
   }
 }
 
