@@ -14,10 +14,13 @@
 5. An item that no edition has any more is removed.
 6. Equivalent conditions are stored once, and one that no item uses isn't stored.
 7. No edition is shorter than the one that's reported as shortest, or longer than the longest.
+8. Options' names pick just the editions that they describe, and a configuration or a condition of other options is never accepted.
+9. An `OrderConflict` names an edition that's out of scope, and that the move would have reordered.
 
 ## Other rules
 - An option's name is one word without parentheses, in which case matters, and can't be `and`, `or`, `not`, `always` or `never`. An unknown or repeated name is refused, but naming an option twice in a configuration is fine.
 - Two sets of options are the same if they have the same names in the same order.
+- Only ASCII spaces, tabs, line breaks and form feeds separate a condition's words. Any other space, such as a no-break one, is refused.
 - Parentheses that are nested more than about 250 deep fail with `TooDeep`.
 - Appending under a condition that can't be met stores nothing, and isn't an error.
 - Values are never compared, so replacing an item with equal values in two edits leaves two entries.

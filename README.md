@@ -50,19 +50,24 @@ A bad position fails with `OutOfRange`, except that `get` and `condition_at` ret
 A call that takes a position scans the items before it, so read a whole edition by `edition`, and not by `get` in a loop. With 16 options, 200,000 items and 3,800 different conditions, an edit takes about 1.5 ms, `shortest` half a second, and the list 55 MB.
 
 ## What's proved
+- A configuration has just the options that you named, and `options.on(name)` is met just where that option is on. An unknown or repeated option is refused. `always`, `exactly`, `negated`, `and_also`, `or_else` and `can_be_met` mean what they say.
 - No edit changes an edition outside its scope, and one that's refused changes nothing.
-- The edition that you edit through changes just as an ordinary list would. `append`, `insert`, `remove` and `replace` change the other editions in scope as the table says, at the translated position.
-- A position is refused exactly when it's out of range, and a move with the scope `:everywhere` is never refused for anything else.
-- `edition`, `size` and `get` agree with each other and with those edits.
-- Two items are in the same order in any two editions that have both, and translating an item's position there and back returns to it (laws.stet).
+- The edition that you edit through changes just as an ordinary list would. Every edit changes the other editions in scope as the table says, at the translated position.
+- A position is refused exactly when it's out of range, and `OutOfRange` gives that position and the edition's size.
+- Otherwise a move is refused exactly when putting the item just past its target would reorder an edition that's out of scope, and `OrderConflict` names such an edition.
+- `edition`, `size`, `get`, `condition_at`, `entries` and `item_count` agree with each other and with those edits.
+- No edit splits an item in two or merges two, and `translate` finds the same item or rightly says that it's missing. Two items are in the same order in any two editions that have both (laws.stet).
 - Every stored item, and each of its values, is in at least one edition.
-- Equivalent conditions have one form, and the list's table of conditions has one entry for each that's in use, and no others.
-- `shortest` and `longest` give an edition's true size, and no edition is shorter or longer.
+- Equivalent conditions have one form. The list's table of conditions has one entry for each that's in use, and no others, and `condition_count` counts those.
+- `shortest` and `longest` give an edition's true size, no edition is shorter or longer, and a tie goes to the first.
 
-The proofs are checked for lists of Int, and cover the calls that return.
+The proofs are checked for lists of Int, and all but the laws for lists of Text too. They cover the calls that return or fail, so they don't rule out a panic, and they say nothing about time or memory. They start from a `Condition`, so if you write a scope as text, what that text means is only tested.
+
+## What's checked at run time
+Every call that takes a configuration, a condition or a scope panics if that's of other options. tests/mixed_options.tests tries each such parameter.
 
 ## What's only tested
-- By comparison with a plain grid of items and editions (tests/model.tests): what a move does to the other editions in scope, that it's refused only when it has to be, that an item is still the same item to `translate` after an edit, ties for shortest and longest, `condition_at` and the two counts.
-- By examples: `entries`, options' names, and turning names and text into configurations and conditions, and back.
-
-That items with equivalent conditions share one copy in memory was measured by hand, on test/scale.stet.
+- Reading and writing conditions. Random formulas over 16 options are compared with the proved operators, and read back from their text (tests/condition_text.tests).
+- That items with equivalent conditions share one copy in memory, by running `append`, `insert`, `remove` and `replace` under a memory limit (tests/memory.tests).
+- That a value has just one entry for all the editions that show it. A plain grid of items and editions checks that, and is a second check of the proved rules about lists (tests/model.tests).
+- By examples: which words can be names, which `OptionError` a name gets, `names_on`, and the messages.
