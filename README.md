@@ -50,7 +50,7 @@ A bad position fails with `OutOfRange`, except that `get` and `condition_at` ret
 A call that takes a position scans the items before it, so read a whole edition by `edition`, and not by `get` in a loop. With 16 options, 200,000 items and 3,800 different conditions, an edit takes about 1.5 ms, `shortest` half a second, and the list 55 MB.
 
 ## What's proved
-- A configuration has just the options that you named, and `options.on(name)` is met just where that option is on. An unknown or repeated option is refused. `always`, `exactly`, `negated`, `and_also`, `or_else` and `can_be_met` mean what they say.
+- A configuration has just the options that you named, and `options.on(name)` is met just where that option is on. Both refuse an unknown name, and no two options have the same one. `always`, `exactly`, `negated`, `and_also`, `or_else` and `can_be_met` mean what they say.
 - No edit changes an edition outside its scope, and one that's refused changes nothing.
 - The edition that you edit through changes just as an ordinary list would. Every edit changes the other editions in scope as the table says, at the translated position.
 - A position is refused exactly when it's out of range, and `OutOfRange` gives that position and the edition's size.
