@@ -140,6 +140,31 @@ fn trimmed(take words: List<u64>) -> EditionSet {
   EditionSet { words }
 }
 
+// A set that's ready to be compared with many others. It skips its words that are zero, so for a
+// few editions each comparison takes a few steps, however many options there are.
+pub type Probe { pub readonly set: Frozen<EditionSet>, occupied: List<Size> }
+  claim every at in 0..@set.words.size { @set.words[at] == 0 or @occupied.has(at) }
+
+pub fn Probe.new(take set: Frozen<EditionSet>) -> Probe {
+  claim result.set == old set
+
+  var occupied = List<Size>()
+  for at, word in set.words {
+    if word != 0 { occupied.push(at) }
+  }
+
+  Probe { set, occupied }
+}
+
+// Returns true if no edition is in both sets.
+pub fn Probe.misses(self, other: EditionSet) -> Bool {
+  claim if result {
+    every edition: Size { not (@set.has(edition) and other.has(edition)) }
+  }
+
+  @occupied.all(at => @set.word(at) & other.word(at) == 0)
+}
+
 // Conditions that hold in the same editions are equal, however they were made.
 pub proof fn equivalent_sets_are_equal(a: EditionSet, b: EditionSet) {
   require every edition: Size { a.has(edition) == b.has(edition) }

@@ -17,6 +17,13 @@ test "sets combine as lists of their members do" (a: Members, b: Members) {
   expect first.difference(second) == set_of(a.filter(edition => not b.has(edition)))
 }
 
+test "a probe misses just the sets that it shares nothing with" (a: Members, b: Members) {
+  probe = Probe.new(Frozen.of(set_of(a)))
+  others = b.filter(edition => not a.has(edition))
+  expect probe.misses(set_of(others))
+  for shared in a { expect not probe.misses(set_of(others + [shared])) }
+}
+
 test "a set that loses its last member is the empty set" {
   emptied = EditionSet.only(700).difference(EditionSet.below(701))
   expect emptied.is_empty() and emptied == EditionSet.empty()

@@ -1,5 +1,5 @@
 // One item of a list, across all of its editions.
-import ./edition_set { EditionSet }
+import ./edition_set { EditionSet, Probe }
 import ./pool { Pool }
 
 // An item's value in some editions.
@@ -7,17 +7,21 @@ pub data Version<T: Owned> { editions: Frozen<EditionSet>, value: T }
 
 // An item starts with one version, and gains another when it's replaced in only some editions. Its
 // versions share one place in the list, so no edit can come between them.
+//
+// Each call that gives a version a condition, or takes one away, counts that in the list's pool.
 pub type Item<T: Owned> { pub readonly versions: List<Version<T>> }
   claim every version in @versions { not version.editions.is_empty() }
   claim every edition: Size { @shown_in(edition).size <= 1 }
 
-pub fn Item.new(take value: T, take editions: Frozen<EditionSet>) -> Item<T> {
+pub fn Item.new(take value: T, editions: Frozen<EditionSet>, edit pool: Pool) -> Item<T> {
   proved require not editions.is_empty()
   claim every edition: Size {
-    identical(result.shown_in(edition), if (old editions).has(edition) { [old value] } else { [] })
+    identical(result.shown_in(edition), if editions.has(edition) { [old value] } else { [] })
   }
 
-  Item { versions: [Version { editions, value }] }
+  claim is_recounted(old pool, pool, [], result.versions)
+
+  Item { versions: [Version { editions: pool.acquire(editions), value }] }
 }
 
 pub fn Item.is_in(self, edition: Size) -> Bool {
@@ -63,8 +67,10 @@ pub fn Item.find_edition(self, among: EditionSet) -> Size? {
   none
 }
 
-// Takes the item out of these editions, and drops any version that's left with none.
-pub fn Item.remove_from(edit self, editions: EditionSet) {
+// Takes the item out of these editions, and returns those of them that had it. A version that's
+// left with none is dropped.
+pub fn Item.remove_from(edit self, editions: Frozen<EditionSet>, edit pool: Pool) -> EditionSet {
+  proved require every set: Frozen<EditionSet> { pool.uses_of(set) >= @uses_of(set) }
   claim every edition: Size {
     identical(
       @shown_in(edition),
@@ -72,7 +78,14 @@ pub fn Item.remove_from(edit self, editions: EditionSet) {
     )
   }
 
-  var kept = List<Version<T>>()
+  claim every edition: Size {
+    result.has(edition) == (editions.has(edition) and (old self).is_in(edition))
+  }
+
+  claim is_recounted(old pool, pool, old @versions, @versions)
+
+  probe = Probe.new(editions)
+  var kept = List<Version<T>>(), removed = EditionSet.empty()
   for at, version in take @versions.take() {
     invariant every edition: Size {
       identical(
@@ -81,17 +94,34 @@ pub fn Item.remove_from(edit self, editions: EditionSet) {
       )
     }
 
+    invariant every edition: Size {
+      removed.has(edition)
+        == (editions.has(edition) and values_of((old @versions)[..at], edition).size > 0)
+    }
+
+    invariant is_recounted(old pool, pool, (old @versions)[..at], kept)
+
+    // An item may have a version for every edition, so one that isn't reached has to cost little.
+    if probe.misses(version.editions) {
+      kept.push(version)
+      continue
+    }
+
+    removed = removed.union(version.editions.intersection(editions))
     remaining = version.editions.difference(editions)
+    pool.release(version.editions)
     if not remaining.is_empty() {
-      kept.push(Version { editions: Frozen.of(remaining), value: version.value })
+      kept.push(Version { editions: pool.acquire(Frozen.of(remaining)), value: version.value })
     }
   }
 
   @versions = kept
+  removed
 }
 
 // Gives the item a new value in those of these editions that have it.
-pub fn Item.replace_in(edit self, editions: EditionSet, take value: T) {
+pub fn Item.replace_in(edit self, editions: Frozen<EditionSet>, take value: T, edit pool: Pool) {
+  proved require every set: Frozen<EditionSet> { pool.uses_of(set) >= @uses_of(set) }
   claim every edition: Size {
     identical(
       @shown_in(edition),
@@ -103,60 +133,27 @@ pub fn Item.replace_in(edit self, editions: EditionSet, take value: T) {
     )
   }
 
-  changed = @editions().intersection(editions)
+  claim is_recounted(old pool, pool, old @versions, @versions)
+
+  changed = @remove_from(editions, edit pool)
   if changed.is_empty() { return }
-  @remove_from(changed)
-  @versions.push(Version { editions: Frozen.of(changed), value })
+  @versions.push(Version { editions: pool.acquire(Frozen.of(changed)), value })
 }
 
-// Counts the item's conditions in the pool, and swaps each for the pool's copy.
-pub fn Item.join(edit self, edit pool: Pool) {
-  claim identical(self, old self)
-  claim every set: Frozen<EditionSet> {
-    pool.uses_of(set) == (old pool).uses_of(set) + @uses_of(set)
-  }
-
-  claim every edition: Size {
-    pool.uses_in(edition) == (old pool).uses_in(edition) + @shown_in(edition).size
-  }
-
-  for at in 0..@versions.size {
-    invariant every set: Frozen<EditionSet> {
-      pool.uses_of(set) == (old pool).uses_of(set) + uses_among(@versions[..at], set)
+// Whether the pool `after` counts the `gained` versions in place of the `lost` ones.
+pub spec fn is_recounted<T: Owned>(
+  before: Pool,
+  after: Pool,
+  lost: [Version<T>],
+  gained: [Version<T>],
+) -> Bool {
+  (every set: Frozen<EditionSet> {
+    after.uses_of(set) == before.uses_of(set) - uses_among(lost, set) + uses_among(gained, set)
+  })
+    and every edition: Size {
+      after.uses_in(edition)
+        == before.uses_in(edition) - values_of(lost, edition).size + values_of(gained, edition).size
     }
-
-    invariant every edition: Size {
-      pool.uses_in(edition)
-        == (old pool).uses_in(edition) + values_of(@versions[..at], edition).size
-    }
-
-    @versions[at].editions = pool.acquire(@versions[at].editions)
-  }
-}
-
-// Undoes `join`. An item has to leave the pool before its conditions change.
-pub fn Item.leave(self, edit pool: Pool) {
-  proved require every set: Frozen<EditionSet> { pool.uses_of(set) >= @uses_of(set) }
-  claim every set: Frozen<EditionSet> {
-    pool.uses_of(set) == (old pool).uses_of(set) - @uses_of(set)
-  }
-
-  claim every edition: Size {
-    pool.uses_in(edition) == (old pool).uses_in(edition) - @shown_in(edition).size
-  }
-
-  for at, version in @versions {
-    invariant every set: Frozen<EditionSet> {
-      pool.uses_of(set) == (old pool).uses_of(set) - uses_among(@versions[..at], set)
-    }
-
-    invariant every edition: Size {
-      pool.uses_in(edition)
-        == (old pool).uses_in(edition) - values_of(@versions[..at], edition).size
-    }
-
-    pool.release(version.editions)
-  }
 }
 
 // What the item adds to an edition: its value there, or nothing.

@@ -90,8 +90,7 @@ pub fn VariantList.append(edit self, take value: T, condition: Condition) {
   }
 
   if not condition.can_be_met() { return }
-  var item = Item.new(value, condition.editions)
-  item.join(edit @pool)
+  item = Item.new(value, condition.editions, edit @pool)
   @items.push(item)
 }
 
@@ -317,8 +316,7 @@ pub fn VariantList.insert(
   }
 
   index = @gap_index(through, position)
-  var item = Item.new(value, scope.editions(through))
-  item.join(edit @pool)
+  item = Item.new(value, scope.editions(through), edit @pool)
   proof inserting_an_item(@items, index, item)
   @items.insert(index, item)
 }
@@ -381,10 +379,7 @@ pub fn VariantList.remove(edit self, through: Configuration, position: Int, scop
 
   index = @item_index(through, position)
   proof splitting_at_an_item(@items, index)
-  edit item = @items[index]
-  item.leave(edit @pool)
-  item.remove_from(scope.editions(through))
-  item.join(edit @pool)
+  _ = @items[index].remove_from(scope.editions(through), edit @pool)
   proof splitting_at_an_item(@items, index)
   proof some_edition_has(@items[index])
   if @items[index].versions.is_empty() { _ = @items.remove(index) }
@@ -439,10 +434,7 @@ pub fn VariantList.replace(
 
   index = @item_index(through, position)
   proof splitting_at_an_item(@items, index)
-  edit item = @items[index]
-  item.leave(edit @pool)
-  item.replace_in(scope.editions(through), value)
-  item.join(edit @pool)
+  @items[index].replace_in(scope.editions(through), value, edit @pool)
   proof splitting_at_an_item(@items, index)
 }
 
