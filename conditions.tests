@@ -113,6 +113,11 @@ test "not binds tighter than and, which binds tighter than or" {
   expect not options.condition("never").can_be_met()
 }
 
+test "a condition may have a no-break space, as one pasted from a document does" {
+  options = Options.new(["pro", "metric"])
+  expect options.condition("pro\u{a0}and metric") == options.condition("pro and metric")
+}
+
 test "a name may begin like a keyword" {
   name = each("notes", "orçado", "and-more", "always_on", "2nd")
   options = Options.new([name])
