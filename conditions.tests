@@ -118,6 +118,19 @@ test "a condition may have a no-break space, as one pasted from a document does"
   expect options.condition("pro\u{a0}and metric") == options.condition("pro and metric")
 }
 
+// Unicode has no spaces after U+3000.
+test "any character that can't be in a name, other than a parenthesis, separates words" {
+  options = Options.new(["a", "b", "c"])
+  expected = options.condition("not (a or b) and c or never")
+  for code in 0..=0x3000 {
+    c = try Char.of(u32(code))
+    if c is '(' | ')' or is_valid_name("{c}") { continue }
+    text = " not ( a or b ) and c or never ".replace(" ", "{c}")
+    expect options.condition(text) == expected
+    expect options.condition(text.replace("{c}", "{c} {c}")) == expected
+  }
+}
+
 test "a name may begin like a keyword" {
   name = each("notes", "orçado", "and-more", "always_on", "2nd")
   options = Options.new([name])
