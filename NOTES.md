@@ -20,7 +20,7 @@
 ## Other rules
 - An option's name is one word without parentheses, in which case matters, and can't be `and`, `or`, `not`, `always` or `never`. An unknown or repeated name is refused, but naming an option twice in a configuration is fine.
 - Two sets of options are the same if they have the same names in the same order.
-- Only ASCII spaces, tabs, line breaks and form feeds separate a condition's words. Any other space, such as a no-break one, is refused.
+- Any of Unicode's spaces separates a condition's words, including a no-break one, and none can be in a name.
 - Parentheses that are nested more than about 250 deep fail with `TooDeep`.
 - Appending under a condition that can't be met stores nothing, and isn't an error.
 - Values are never compared, so replacing an item with equal values in two edits leaves two entries.

@@ -9,7 +9,8 @@ import scan
 pub fn Options.condition(self, text: Str) -> Condition fails scan.ParseError | TooDeep {
   var input = scan.new(text)
   condition = parse_or(edit input, self)
-  if input.skip_to_token() is not none { fail input.error("expected `and` or `or`") }
+  skip_spaces(edit input)
+  if not input.is_at_end() { fail input.error("expected `and` or `or`") }
   condition
 }
 
@@ -48,16 +49,17 @@ fn parse_not(edit input: scan.Scanner, options: Options) -> Condition {
 fn parse_operand(edit input: scan.Scanner, options: Options) -> Condition {
   claim if succeeds { input.remaining() <= (old input).remaining() }
 
-  if input.eat_token("(") {
+  skip_spaces(edit input)
+  if input.eat("(") {
     inner = parse_or(edit input, options)
-    input.expect_token(")")
+    skip_spaces(edit input)
+    if not input.eat(")") { fail input.error("expected `)`") }
     return inner
   }
 
   if eat_keyword(edit input, "always") { return options.always() }
   if eat_keyword(edit input, "never") { return options.always().negated() }
 
-  _ = input.skip_to_token()
   start = input.offset()
   name = input.eat_chars_while(is_name_char)
   if not is_valid_name(name) { fail input.error_at(start, "expected an option") }
@@ -68,7 +70,10 @@ fn parse_operand(edit input: scan.Scanner, options: Options) -> Condition {
 fn eat_keyword(edit input: scan.Scanner, keyword: Str) -> Bool {
   claim input.remaining() <= (old input).remaining() - if result { keyword.size } else { 0 }
 
-  _ = input.skip_to_token()
+  skip_spaces(edit input)
   var ahead = copy input
   ahead.eat_chars_while(is_name_char) == keyword and input.eat(keyword)
 }
+
+// The Scanner's own methods only skip ASCII spaces, and any kind of space ends a name.
+fn skip_spaces(edit input: scan.Scanner) { _ = input.eat_chars_while(c => c.is_space()) }
