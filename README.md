@@ -35,7 +35,7 @@ Below, `through` and `other` are configurations, and positions count from 0 in t
 | `insert(through, position, value, scope)` | Adds an item. In every edition in scope, it goes directly before the item at `position`, or where that would be. At the end, it goes last in each. |
 | `remove(through, position, scope)` | Takes the item out of the editions in scope. |
 | `replace(through, position, value, scope)` | Gives the item a new value in the editions in scope that have it. It stays one item. |
-| `move(through, position, target, scope)` | Moves the item just past the one at `target`. It fails with `OrderConflict` if that would reorder an edition that's out of scope. |
+| `move(through, position, target, scope)` | Moves the item just past the one at `target`. It fails with `OrderConflict` if that would reorder an edition that's out of scope, even by passing an item that's hidden in this one. |
 | `edition(through)`, `size(through)`, `get(through, position)` | Read one edition. |
 | `translate(through, position, other)` | Finds the item in another edition: `:at(n)`, or `:missing(n)` with where it would be. |
 | `translate_gap(through, position, other)` | The same for a cursor between items, or at the end. |
@@ -47,7 +47,7 @@ A bad position fails with `OutOfRange`, except that `get` and `condition_at` ret
 
 `options.condition` reads names, `not`, `and`, `or`, `always`, `never` and parentheses. You can also build a condition with `options.on(name)`, `configuration.exactly()`, `negated()`, `and_also` and `or_else`, and test one by `configuration.meets(condition)`. Equivalent conditions are `==`, and print as the same text, which reads back. A list's options are fixed when it's made, and giving it a configuration or a condition of other options is a panic.
 
-A call that takes a position scans the items before it, so read a whole edition by `edition`, and not by `get` in a loop. With 16 options, 200,000 items and 3,800 different conditions, an edit takes about 1.5 ms, `shortest` half a second, and the list 55 MB.
+A call that takes a position scans the items before it, so read a whole edition by `edition`, and not by `get` in a loop. With 16 options, 200,000 items and 3,800 different conditions, an edit takes about 1.5 ms, `shortest` half a second, and the list 55 MB. A move that isn't `:everywhere` also checks each item that it passes, which can take 0.1 s for all 200,000. One item can have a value of its own in all 65,536 editions. Setting each then takes about 0.25 ms, but `condition_at` or `move` reads them all, in 50 ms.
 
 ## What's proved
 - A configuration has just the options that you named, and `options.on(name)` is met just where that option is on. Both refuse an unknown name, and no two options have the same one. `always`, `exactly`, `negated`, `and_also`, `or_else` and `can_be_met` mean what they say.
@@ -69,5 +69,6 @@ Every call that takes a configuration, a condition or a scope panics if that's o
 ## What's only tested
 - Reading and writing conditions. Random formulas over 16 options are compared with the proved operators, and read back from their text (tests/condition_text.tests).
 - That items with equivalent conditions share one copy in memory, by running `append`, `insert`, `remove` and `replace` under a memory limit (tests/memory.tests).
+- That an edit of an item with many values is quick, and leaves alone those that it doesn't reach, so that copies of the list share them (tests/many_values.tests).
 - That a value has just one entry for all the editions that show it. A plain grid of items and editions checks that, and is a second check of the proved rules about lists (tests/model.tests).
-- By examples: which words can be names, which `OptionError` a name gets, `names_on`, and the messages.
+- By examples: which words can be names, which spaces separate them, which `OptionError` a name gets, `names_on`, and the messages.
