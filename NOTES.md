@@ -1,27 +1,35 @@
 # Notes
 
 ## Open questions
-- **How many options is "a small set"?** Up to 16, which makes 65,536 editions. A condition takes a bit for each edition, so every further option would double its memory. More are refused.
-- **What if a scope leaves out the edition that's being edited?** SPEC.md has the user name the *other* configurations, so the edited one is always in scope. The cases of a scope say so: `:only_here`, `:here_and(condition)` and `:everywhere`.
-- **May an item be moved in only some of the editions that have it?** Only if the rest wouldn't notice. The move is refused if an edition outside its scope has both the item and one that it would pass, which may be hidden in the edition being edited. Removing the item and inserting a new one is always allowed, and the package takes those for two items even if their values are equal.
-- **Should a move get around hidden items?** It doesn't. Say that the basic edition is [A, B] and the pro one is [A, P]. Moving A past B in the basic one alone is refused if P is stored before B, and allowed if P is stored after it, though no edition shows which. Moving B before A gives the same editions, and is allowed either way. The alternative is for a move to shift other items too, which would refuse less, but would change where those items translate to in editions that are out of scope.
-- **Is an item that's replaced in some editions still one item?** Yes, with a value for each group of editions. So a warning that's inserted before "14 Nm" also comes before the "10 ft-lb" that it replaced, and removing one everywhere removes the other.
-- **Should an item's equal values be merged?** They aren't, since values are never compared and needn't have `==`. Replacing an item with the same value under `pro` and then under `not pro` leaves two entries and two conditions, where merging would leave one. Every edition reads the same either way.
+- **Should options that come back be the same options?** They are, since options are compared by their names. After retiring the last option and adding one of the same name, configurations and conditions from before are accepted again, and mean the editions that have those names now.
+- **With three regions, is `not eu` described as `not eu` or as `us or uk`?** Both keep the rules for a description. It's `us or uk`, since the owner prefers options that are on. That's longer if there are many regions.
 
 ## Rules that must always hold
 1. An edit never changes an edition outside its stated scope, and an edit that's refused changes nothing.
-2. The edition that I edit changes just as an ordinary list would, and the same edit reaches every edition in its scope.
+2. The edition that I edit changes just as an ordinary list would, and the same edit reaches every offered edition in its scope.
 3. Two items appear in the same relative order in every edition that has both.
 4. A translated position leads to the same item, or says that the other edition lacks it.
-5. An item that no edition has any more is removed.
-6. Equivalent conditions are stored once, and one that no item uses isn't stored.
-7. No edition is shorter than the one that's reported as shortest, or longer than the longest.
+5. Some edition is always offered, and nothing is stored only for editions that aren't. An item or a value that no offered edition has any more is removed.
+6. Conditions that pick the same offered editions are stored once, and one that no item uses isn't stored.
+7. The editions that are reported as shortest and longest are offered, and no offered edition is shorter or longer.
 8. Options' names pick just the editions that they describe, and a configuration or a condition of other options is never accepted.
-9. An `OrderConflict` names an edition that's out of scope, and that the move would have reordered.
+9. An `OrderConflict` names an offered edition that's out of scope, and that the move would have reordered.
+10. Changing the range never changes an edition that's kept, a new edition has exactly the items and values of the one it came from, and a refused change changes nothing.
+11. An edition that isn't offered is empty, and an edit through it is refused before any position is checked.
+12. A description picks just the offered editions that its condition does.
 
 ## Other rules
-- An option's name is one word without parentheses, in which case matters, and can't be `and`, `or`, `not`, `always` or `never`. An unknown or repeated name is refused, but naming an option twice in a configuration is fine.
+- A list has up to 16 options, which makes 65,536 editions. A condition takes a bit for each edition, so every further option would double its memory.
+- The edition that's being edited is always in scope.
+- A move is refused if an offered edition outside its scope has both the item and one that it would pass, which may be hidden in the edition being edited. Removing the item and inserting a new one is always allowed, and makes two items even if their values are equal.
+- A move doesn't shift other items to get around hidden ones. With the editions [A, B] and [A, P], moving A past B in the first alone is refused if P is stored before B, and allowed if it's stored after. Moving B before A is allowed either way.
+- An item that's replaced in some editions is still one item, with a value for each group of editions.
+- An item's equal values aren't merged, since values are never compared. Replacing an item with the same value under `pro` and then under `not pro` leaves two entries.
+- An option's name is one word without parentheses, in which case matters, and can't be `and`, `or`, `not`, `always` or `never`. An unknown or repeated name is refused, but naming an option twice in a configuration or an offer is the same as naming it once.
 - Two sets of options are the same if they have the same names in the same order.
 - Any of Unicode's spaces separates a condition's words, including a no-break one, and none can be in a name.
 - Parentheses that are nested more than about 250 deep fail with `TooDeep`.
-- Appending under a condition that can't be met stores nothing, and isn't an error.
+- Appending under a condition that no offered edition meets stores nothing, and isn't an error.
+- An offer with no names offers nothing, since each edition is then its own model.
+- The last option can be retired, which leaves one edition.
+- An edition that isn't offered has one gap, at 0. As in any empty edition, that's its end, so it translates to the other edition's end.
