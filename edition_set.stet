@@ -108,6 +108,33 @@ pub fn EditionSet.difference(self, other: EditionSet) -> EditionSet {
   trimmed(List.filled_by(@words.size, at => @word(at) & ~other.word(at)))
 }
 
+// Returns the editions whose origins are in the set. `origins` has an entry for each new edition.
+pub fn EditionSet.copies(self, origins: [Size?]) -> EditionSet {
+  claim every edition: Size {
+    result.has(edition) == (origin_of(origins, edition) is some(origin) and @has(origin))
+  }
+
+  trimmed(List.filled_by(origins.size.ceil_div(64), at => @word_of_copies(origins, at)))
+}
+
+fn EditionSet.word_of_copies(self, origins: [Size?], at: Size) -> u64 {
+  require 64 * at < origins.size
+  claim every bit in 0..64 {
+    is_bit_set(result, bit) == (origin_of(origins, 64 * at + bit) is some(origin) and @has(origin))
+  }
+
+  var word = u64(0)
+  for offset in 0..min(64, origins.size - 64 * at) {
+    if origins[64 * at + offset] is some(origin) { word |= u64(Int(@has(origin))) << offset }
+  }
+
+  word
+}
+
+pub spec fn origin_of(origins: [Size?], edition: Int) -> Size? {
+  if 0 <= edition < origins.size { origins[edition] } else { none }
+}
+
 // Adds `amount` to the total of each edition that's in the set.
 pub fn EditionSet.add_to(self, edit totals: [Int], amount: Int) {
   claim every edition in 0..totals.size {

@@ -33,3 +33,13 @@ test "a full set ends at its count" {
   count = each(0, 1, 63, 64, 65, 128)
   expect EditionSet.below(count) == set_of(List.filled_by(count, n => u8(n)))
 }
+
+type Origins = List<u8?> where it.size <= 200
+
+test "a set's copies are the editions whose origins it has" (members: Members, drawn: Origins) {
+  origins = drawn.map(origin => origin.map(number => Size(number)))
+  expected = List
+    .filled_by(drawn.size, edition => u8(edition))
+    .filter(edition => drawn[edition] is some(origin) and members.has(origin))
+  expect set_of(members).copies(origins) == set_of(expected)
+}

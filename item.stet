@@ -1,5 +1,6 @@
 // One item of a list, across all of its editions.
-import ./edition_set { EditionSet, Probe }
+import ./carrier { Carrier }
+import ./edition_set { EditionSet, Probe, origin_of }
 import ./pool { Pool }
 
 // An item's value in some editions.
@@ -138,6 +139,31 @@ pub fn Item.replace_in(edit self, editions: Frozen<EditionSet>, take value: T, e
   changed = @remove_from(editions, edit pool)
   if changed.is_empty() { return }
   @versions.push(Version { editions: pool.acquire(Frozen.of(changed)), value })
+}
+
+// Returns the item as it is after a change of range, and counts it in the new pool. A version whose
+// editions have all gone is dropped.
+pub fn Item.carried_over(take self, edit carrier: Carrier, edit pool: Pool) -> Item<T> {
+  claim carrier.origins == old carrier.origins
+  claim every edition: Size {
+    identical(result.shown_in(edition), copied_values(old @versions, carrier.origins, edition))
+  }
+
+  claim is_recounted(old pool, pool, [], result.versions)
+
+  var kept = List<Version<T>>()
+  for version in take @versions {
+    editions = carrier.carry(version.editions)
+    if not editions.is_empty() {
+      kept.push(Version { editions: pool.acquire(editions), value: version.value })
+    }
+  }
+
+  Item { versions: kept }
+}
+
+spec fn copied_values<T: Owned>(versions: [Version<T>], origins: [Size?], edition: Size) -> [T] {
+  if origin_of(origins, edition) is some(origin) { values_of(versions, origin) } else { [] }
 }
 
 // Whether the pool `after` counts the `gained` versions in place of the `lost` ones.
