@@ -3,9 +3,10 @@
 
 pub module
 
-part proofs/variants
+part range, proofs/variants
 
 import scan
+import ./carrier { Carrier }
 import ./conditions
 import ./edition_set { EditionSet }
 import ./item { Item, showing_a_version, some_edition_has, values_of }
@@ -38,6 +39,13 @@ OutOfRange is Shown {
   }
 }
 
+// An edit through this edition, which isn't in the list's range.
+pub data NotOffered { edition: Configuration }
+
+NotOffered is Shown {
+  fn text(self) -> Text { "the edition {@edition} isn't offered" }
+}
+
 // A move that would have changed the order in this edition, which is outside its scope.
 pub data OrderConflict { edition: Configuration }
 
@@ -51,12 +59,21 @@ OrderConflict is Shown {
 // two editions can disagree about which of two items comes first.
 //
 // It's a mistake to pass a list a configuration or a condition of other options, and that panics.
-pub type VariantList<T: Owned> { pub readonly options: Options, items: List<Item<T>>, pool: Pool }
-  // Every item is in some edition, and only in editions that exist.
+pub type VariantList<T: Owned> {
+  pub readonly options: Options,
+  withdrawn: EditionSet,  // The editions that aren't offered.
+  items: List<Item<T>>,
+  pool: Pool,
+}
+  // Some edition is always offered.
+  claim any edition in 0..@options.configuration_count() { not @withdrawn.has(edition) }
+  // Every item is in some edition, and only in editions that are offered.
   claim every item in @items { item.versions.size > 0 }
   claim every item in @items {
     every edition: Size {
-      if item.is_in(edition) { edition < @options.configuration_count() }
+      if item.is_in(edition) {
+        edition < @options.configuration_count() and not @withdrawn.has(edition)
+      }
     }
   }
   // The pool has just the conditions that are in use, and its counts give each edition's size.
@@ -68,29 +85,32 @@ pub type VariantList<T: Owned> { pub readonly options: Options, items: List<Item
 pub fn VariantList.new(options: Options) -> VariantList<T> {
   claim result.options == options
   claim every edition: Size { result.values(edition).size == 0 }
+  claim every edition in 0..options.configuration_count() { result.offers(edition) }
 
-  VariantList { options, items: [], pool: Pool.new() }
+  VariantList { options, withdrawn: EditionSet.empty(), items: [], pool: Pool.new() }
 }
 
-// Adds an item at the end of every edition that meets the condition. If none does, it's dropped.
+// Adds an item at the end of every offered edition that meets the condition. If none does, it's
+// dropped.
 pub fn VariantList.append(edit self, take value: T, condition: Condition) {
   require condition.options == @options
-  claim @options == old @options
+  claim @has_range_of(old self)
   claim every edition: Size {
     identical(
       @values(edition),
-      (old self).values(edition) + if condition.editions.has(edition) { [old value] } else { [] },
+      (old self).values(edition) + if @picks(condition, edition) { [old value] } else { [] },
     )
   }
 
+  spec is_stored = any edition: Size { (old self).picks(condition, edition) }
   claim every edition: Size {
     @presence(edition)
-      == (old self).presence(edition)
-        + if condition.can_be_met() { [condition.editions.has(edition)] } else { [] }
+      == (old self).presence(edition) + if is_stored { [@picks(condition, edition)] } else { [] }
   }
 
-  if not condition.can_be_met() { return }
-  item = Item.new(value, condition.editions, edit @pool)
+  editions = @offered_among(condition.editions)
+  if editions.is_empty() { return }
+  item = Item.new(value, editions, edit @pool)
   @items.push(item)
 }
 
@@ -138,28 +158,45 @@ pub fn VariantList.condition_at(self, through: Configuration, position: Int) -> 
   @options.condition_of(Frozen.of(item.editions()))
 }
 
-// Returns the edition with the fewest items. In a tie, it's the first in
+// Returns the offered edition with the fewest items. In a tie, it's the first in
 // `options.configurations()`.
 pub fn VariantList.shortest(self) -> EditionSize {
-  claim result.configuration.options == @options
+  claim result.configuration.options == @options and @offers(result.configuration.number)
   claim result.size == @values(result.configuration.number).size
-  claim every edition in 0..@options.configuration_count() { result.size <= @values(edition).size }
-  claim every earlier in 0..result.configuration.number { result.size < @values(earlier).size }
+  claim every edition in 0..@options.configuration_count() {
+    if @offers(edition) { result.size <= @values(edition).size }
+  }
 
-  sizes = @pool.counts(@options.configuration_count())
-  number = sizes.find_min_by(size => size) else panic("there's always a configuration")
-  EditionSize { configuration: @options.numbered(number), size: sizes[number] }
+  claim every earlier in 0..result.configuration.number {
+    if @offers(earlier) { result.size < @values(earlier).size }
+  }
+
+  @best_edition((size, best) => size < best)
 }
 
-// Returns the edition with the most items. In a tie, it's the first in `options.configurations()`.
+// Returns the offered edition with the most items. In a tie, it's the first in
+// `options.configurations()`.
 pub fn VariantList.longest(self) -> EditionSize {
-  claim result.configuration.options == @options
+  claim result.configuration.options == @options and @offers(result.configuration.number)
   claim result.size == @values(result.configuration.number).size
   claim every edition in 0..@options.configuration_count() { result.size >= @values(edition).size }
-  claim every earlier in 0..result.configuration.number { result.size > @values(earlier).size }
+  claim every earlier in 0..result.configuration.number {
+    if @offers(earlier) { result.size > @values(earlier).size }
+  }
 
+  @best_edition((size, best) => size > best)
+}
+
+fn VariantList.best_edition(self, beats: pure fn(Int, Int) -> Bool) -> EditionSize {
   sizes = @pool.counts(@options.configuration_count())
-  number = sizes.find_max_by(size => size) else panic("there's always a configuration")
+  var best: Size? = none
+  for edition, size in sizes {
+    if @withdrawn.has(edition) { continue }
+    if best is some(number) and not beats(size, sizes[number]) { continue }
+    best = edition
+  }
+
+  number = best else panic("some edition is always offered")
   EditionSize { configuration: @options.numbered(number), size: sizes[number] }
 }
 
@@ -261,22 +298,25 @@ pub fn VariantList.translate_gap(
   count_in(@items[..@gap_index(through, position)], other.number)
 }
 
-// Inserts an item at a position, which may be the end, of one edition. Every edition in scope gets
-// it at the position that `translate_gap` gives.
+// Inserts an item at a position, which may be the end, of one edition. Every offered edition in
+// scope gets it at the position that `translate_gap` gives.
 pub fn VariantList.insert(
   edit self,
   through: Configuration,
   position: Int,
   take value: T,
   scope: Scope,
-) fails OutOfRange {
+) fails NotOffered | OutOfRange {
   require through.options == @options, scope.suits(@options)
-  claim succeeds == (0 <= position <= (old self).values(through.number).size)
+  claim (fails NotOffered) == not (old self).offers(through.number)
+  claim if fails NotOffered { edition } { edition == through }
+  claim succeeds
+    == (@offers(through.number) and 0 <= position <= (old self).values(through.number).size)
   claim if fails OutOfRange { position: refused, size } {
     refused == position and size == (old self).values(through.number).size
   }
 
-  claim @options == old @options and if fails { identical(self, old self) }
+  claim @has_range_of(old self) and if fails { identical(self, old self) }
   claim every edition: Size {
     if not scope.reaches(through, edition) {
       identical(@values(edition), (old self).values(edition))
@@ -292,7 +332,7 @@ pub fn VariantList.insert(
 
   claim if succeeds {
     every edition: Size {
-      if scope.reaches(through, edition) {
+      if scope.reaches(through, edition) and @offers(edition) {
         identical(
           @values(edition),
           inserted(
@@ -310,13 +350,15 @@ pub fn VariantList.insert(
       @presence(edition) == inserted(
         (old self).presence(edition),
         (old self).slot(through, position),
-        scope.reaches(through, edition),
+        scope.reaches(through, edition) and @offers(edition),
       )
     }
   }
 
+  @check_offered(through)
   index = @gap_index(through, position)
-  item = Item.new(value, scope.editions(through), edit @pool)
+  editions = @offered_among(scope.editions(through))
+  item = Item.new(value, editions, edit @pool)
   proof inserting_an_item(@items, index, item)
   @items.insert(index, item)
 }
@@ -324,14 +366,17 @@ pub fn VariantList.insert(
 // Removes the item at a position of one edition from every edition in scope. Once no edition has
 // it, it's gone from the list.
 pub fn VariantList.remove(edit self, through: Configuration, position: Int, scope: Scope)
-    fails OutOfRange {
+    fails NotOffered | OutOfRange {
   require through.options == @options, scope.suits(@options)
-  claim succeeds == (0 <= position < (old self).values(through.number).size)
+  claim (fails NotOffered) == not (old self).offers(through.number)
+  claim if fails NotOffered { edition } { edition == through }
+  claim succeeds
+    == (@offers(through.number) and 0 <= position < (old self).values(through.number).size)
   claim if fails OutOfRange { position: refused, size } {
     refused == position and size == (old self).values(through.number).size
   }
 
-  claim @options == old @options and if fails { identical(self, old self) }
+  claim @has_range_of(old self) and if fails { identical(self, old self) }
   claim every edition: Size {
     if not scope.reaches(through, edition) {
       identical(@values(edition), (old self).values(edition))
@@ -377,6 +422,7 @@ pub fn VariantList.remove(edit self, through: Configuration, position: Int, scop
     }
   }
 
+  @check_offered(through)
   index = @item_index(through, position)
   proof splitting_at_an_item(@items, index)
   _ = @items[index].remove_from(scope.editions(through), edit @pool)
@@ -393,14 +439,17 @@ pub fn VariantList.replace(
   position: Int,
   take value: T,
   scope: Scope,
-) fails OutOfRange {
+) fails NotOffered | OutOfRange {
   require through.options == @options, scope.suits(@options)
-  claim succeeds == (0 <= position < (old self).values(through.number).size)
+  claim (fails NotOffered) == not (old self).offers(through.number)
+  claim if fails NotOffered { edition } { edition == through }
+  claim succeeds
+    == (@offers(through.number) and 0 <= position < (old self).values(through.number).size)
   claim if fails OutOfRange { position: refused, size } {
     refused == position and size == (old self).values(through.number).size
   }
 
-  claim @options == old @options and if fails { identical(self, old self) }
+  claim @has_range_of(old self) and if fails { identical(self, old self) }
   claim every edition: Size {
     if not scope.reaches(through, edition) {
       identical(@values(edition), (old self).values(edition))
@@ -432,6 +481,7 @@ pub fn VariantList.replace(
 
   claim every edition: Size { @presence(edition) == (old self).presence(edition) }
 
+  @check_offered(through)
   index = @item_index(through, position)
   proof splitting_at_an_item(@items, index)
   @items[index].replace_in(scope.editions(through), value, edit @pool)
@@ -442,10 +492,13 @@ pub fn VariantList.replace(
 // past the item that's at `target` now. Editions can't disagree about order, so the move is refused
 // if one that's out of scope has both this item and one that it would pass.
 pub fn VariantList.move(edit self, through: Configuration, position: Int, target: Int, scope: Scope)
-    fails OutOfRange | OrderConflict {
+    fails NotOffered | OutOfRange | OrderConflict {
   require through.options == @options, scope.suits(@options)
+  claim (fails NotOffered) == not (old self).offers(through.number)
+  claim if fails NotOffered { edition } { edition == through }
   spec before = (old self).values(through.number)
-  claim (fails OutOfRange) == not (0 <= position < before.size and 0 <= target < before.size)
+  claim (fails OutOfRange)
+    == (@offers(through.number) and not (0 <= position < before.size and 0 <= target < before.size))
   claim if fails OutOfRange { position: refused, size } {
     size == before.size and (refused == position or refused == target) and not (0 <= refused < size)
   }
@@ -453,6 +506,7 @@ pub fn VariantList.move(edit self, through: Configuration, position: Int, target
   claim if scope is :everywhere { never fails OrderConflict }
   claim if fails OrderConflict { edition } {
     edition.options == @options
+      and @offers(edition.number)
       and not scope.reaches(through, edition.number)
       and (old self).would_reorder(through, position, target, edition.number)
   }
@@ -465,7 +519,7 @@ pub fn VariantList.move(edit self, through: Configuration, position: Int, target
     }
   }
 
-  claim @options == old @options and if fails { identical(self, old self) }
+  claim @has_range_of(old self) and if fails { identical(self, old self) }
   claim every edition: Size {
     if not scope.reaches(through, edition) {
       identical(@values(edition), (old self).values(edition))
@@ -492,6 +546,7 @@ pub fn VariantList.move(edit self, through: Configuration, position: Int, target
     }
   }
 
+  @check_offered(through)
   (start, end) = (@item_index(through, position), @item_index(through, target))
   out_of_scope = @items[start].editions().difference(scope.editions(through))
   for item in passed_by(@items, start, end) {

@@ -27,6 +27,7 @@ type Argument =
   | replace_scope
   | move_through
   | move_scope
+  | withdraw
 
 // Makes a call on the options [pro, metric], with one argument from options that have these names.
 // It only mentions edition 0, which all options have, so no check of a range can refuse it.
@@ -60,6 +61,7 @@ fn call_with(argument: Argument, names: [Str]) {
     :replace_scope => list.replace(own, 0, 2, :here_and(condition))
     :move_through => list.move(foreign, 0, 0, :only_here)
     :move_scope => list.move(own, 0, 0, :here_and(condition))
+    :withdraw => list.withdraw(condition)
   }
 }
 

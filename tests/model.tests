@@ -1,10 +1,13 @@
 // Compares the package with a grid that has a row for each item and a column for each edition.
 import random
-import variants { Condition, Options, OrderConflict, OutOfRange, Place, Scope, VariantList }
+import variants {
+  Condition, Configuration, NoEditionLeft, NotOffered, Options, OrderConflict, OutOfRange, Place,
+  Scope, VariantList,
+}
 
 // Each edit writes a value that no other has, so a row's first value also identifies it.
 type Row { id: Int, cells: List<Int?> }
-type Grid { rows: List<Row> = [] }
+type Grid { offered: List<Bool>, rows: List<Row> = [] }
 
 fn Row.distinct_values(self) -> Set<Int> { Set.of(@cells.filter_map(cell => cell)) }
 
@@ -16,7 +19,10 @@ fn Grid.values(self, edition: Int) -> List<Int> { @rows.filter_map(row => row.ce
 fn Grid.ids(self, edition: Int) -> List<Int> { @rows_in(edition).map(row => @rows[row].id) }
 
 fn Grid.insert(edit self, row: Int, value: Int, reach: [Bool]) {
-  cells = reach.map(is_reached => if is_reached { some(value) } else { none })
+  cells = List.filled_by(reach.size, edition => {
+    if reach[edition] and @offered[edition] { some(value) } else { none }
+  })
+
   @rows.insert(row, Row { id: value, cells })
 }
 
@@ -25,6 +31,16 @@ fn Grid.overwrite(edit self, row: Int, value: Int?, reach: [Bool]) {
     if is_reached and @rows[row].cells[edition] is not none { @rows[row].cells[edition] = value }
   }
 }
+
+fn Grid.withdraw(edit self, picked: [Bool]) {
+  for edition, is_picked in picked {
+    if not is_picked { continue }
+    @offered[edition] = false
+    for edit row in @rows { row.cells[edition] = none }
+  }
+}
+
+fn Grid.drop_empty_rows(edit self) { @rows.retain(row => row.cells.any(cell => cell is not none)) }
 
 // The different sets of editions that show one of the values.
 fn Grid.conditions(self) -> Set<List<Bool>> {
@@ -46,15 +62,34 @@ fn is_in_pattern(pattern: u8, edition: Int, edition_count: Int) -> Bool {
   (pattern >> (edition * 8 / edition_count)) & 1 == 1
 }
 
-fn pattern_condition(options: Options, pattern: u8) -> Condition {
+fn condition_of(options: Options, picked: [Bool]) -> Condition {
   var condition = options.always().negated()
   for edition, configuration in options.configurations() {
-    if is_in_pattern(pattern, edition, options.configuration_count()) {
-      condition = condition.or_else(configuration.exactly())
-    }
+    if picked[edition] { condition = condition.or_else(configuration.exactly()) }
   }
 
   condition
+}
+
+fn pattern_condition(options: Options, pattern: u8) -> Condition {
+  count = options.configuration_count()
+  condition_of(options, List.filled_by(count, edition => is_in_pattern(pattern, edition, count)))
+}
+
+fn edit_through(
+  edit list: VariantList<Int>,
+  through: Configuration,
+  action: Action,
+  position: Int,
+  scope: Scope,
+) {
+  match action {
+    :append(_) => panic("an append isn't made through an edition")
+    :insert => list.insert(through, position, -1, scope)
+    :remove => list.remove(through, position, scope)
+    :replace => list.replace(through, position, -1, scope)
+    :move(target) => list.move(through, position, target, scope)
+  }
 }
 
 // Takes a step in both, and expects them to agree on whether it's refused.
@@ -78,7 +113,15 @@ fn take_step(edit list: VariantList<Int>, edit grid: Grid, step: Step, value: In
   // Positions run from one before the start to one past the end.
   rows = grid.rows_in(here)
   position = (Int(step.position) + 1) % (rows.size + 3) - 1
-  refusal = OutOfRange { position, size: rows.size }
+  size = rows.size
+  if not grid.offered[here] and step.action is not :append(_) {
+    expect edit_through(edit list, through, step.action, position, scope) fails NotOffered {
+      edition: through,
+    }
+
+    return
+  }
+
   match step.action {
     :append(pattern) => {
       list.append(value, pattern_condition(list.options, pattern))
@@ -92,19 +135,19 @@ fn take_step(edit list: VariantList<Int>, edit grid: Grid, step: Step, value: In
       list.insert(through, position, value, scope)
       grid.insert(rows.get(position) else grid.rows.size, value, reach)
     } else {
-      expect list.insert(through, position, value, scope) fails refusal
+      expect list.insert(through, position, value, scope) fails OutOfRange { position, size }
     }
     :remove => if rows.get(position) is some(row) {
       list.remove(through, position, scope)
       grid.overwrite(row, none, reach)
     } else {
-      expect list.remove(through, position, scope) fails refusal
+      expect list.remove(through, position, scope) fails OutOfRange { position, size }
     }
     :replace => if rows.get(position) is some(row) {
       list.replace(through, position, value, scope)
       grid.overwrite(row, value, reach)
     } else {
-      expect list.replace(through, position, value, scope) fails refusal
+      expect list.replace(through, position, value, scope) fails OutOfRange { position, size }
     }
     :move(pick) => if rows.get(position) is some(row) {
       target = Int(pick) % rows.size
@@ -125,22 +168,56 @@ fn take_step(edit list: VariantList<Int>, edit grid: Grid, step: Step, value: In
     }
   }
 
-  grid.rows.retain(row => row.cells.any(cell => cell is not none))
+  grid.drop_empty_rows()
+}
+
+// A seed stands for some of the editions.
+type Change = withdraw(u8)
+
+// Picks about a quarter, a half or three quarters of the editions.
+fn picked_by(seed: u8, count: Size) -> List<Bool> {
+  var rng = random.new(seed)
+  List.filled_by(count, _ => rng.below(4) <= seed % 3)
+}
+
+// Changes the range of both, and expects them to agree on whether that's refused.
+fn make_change(edit list: VariantList<Int>, edit grid: Grid, change: Change) {
+  options = copy list.options
+  configurations = options.configurations()
+  editions = List.filled_by(configurations.size, edition => edition)
+  match change {
+    :withdraw(seed) => {
+      picked = picked_by(seed, editions.size)
+      if editions.any(edition => grid.offered[edition] and not picked[edition]) {
+        list.withdraw(condition_of(options, picked))
+        grid.withdraw(picked)
+      } else {
+        expect list.withdraw(condition_of(options, picked)) fails NoEditionLeft {}
+      }
+    }
+  }
+
+  grid.drop_empty_rows()
 }
 
 fn expect_same(list: VariantList<Int>, grid: Grid) {
   configurations = list.options.configurations()
-  var sizes = List<Int>()
+  expect configurations.map(configuration => configuration.meets(list.range())) == grid.offered
+
+  var offered = List<Configuration>(), sizes = List<Int>()
   for edition, through in configurations {
-    expect list.edition(through) == grid.values(edition)
-    sizes.push(grid.values(edition).size)
-    expect list.size(through) == sizes[edition]
+    values = grid.values(edition)
+    expect list.edition(through) == values and list.size(through) == values.size
+    if grid.offered[edition] {
+      offered.push(through)
+      sizes.push(values.size)
+    }
   }
 
   (shortest, longest) = (list.shortest(), list.longest())
   expect shortest.size == sizes.min() and longest.size == sizes.max()
-  expect configurations.find(shortest.configuration) == sizes.find(shortest.size)
-  expect configurations.find(longest.configuration) == sizes.find(longest.size)
+  expect offered.find(shortest.configuration) == sizes.find(shortest.size)
+  expect offered.find(longest.configuration) == sizes.find(longest.size)
   expect list.item_count() == grid.rows.size
   expect list.condition_count() == grid.conditions().size
 }
@@ -179,18 +256,34 @@ fn expect_same_positions(list: VariantList<Int>, grid: Grid, here: Int, there: I
   expect list.translate_gap(through, rows.size, other) == grid.values(there).size
 }
 
-fn expect_agreement(names: [Str], steps: [Step]) {
-  var list = VariantList<Int>.new(Options.new(names)), grid = Grid {}
-  count = list.options.configuration_count()
-  for value, step in steps {
-    take_step(edit list, edit grid, step, value)
+type Event = step(Step) | change(Change)
+type Events = List<Event> where it.size <= 40
+
+fn expect_agreement(names: [Str], events: [Event]) {
+  var list = VariantList<Int>.new(Options.new(names))
+  var grid = Grid { offered: List.filled(list.options.configuration_count(), true) }
+  for value, event in events {
+    count = grid.offered.size
+    match event {
+      :step(step) => {
+        take_step(edit list, edit grid, step, value)
+        expect_same_positions(list, grid, Int(step.edition) % count, Int(step.position) % count)
+      }
+      :change(change) => make_change(edit list, edit grid, change)
+    }
+
     expect_same(list, grid)
     expect_same_entries(list, grid)
-    expect_same_positions(list, grid, Int(step.edition) % count, Int(step.position) % count)
   }
 }
 
-test "any steps agree with the grid" (steps: Steps) { expect_agreement(["a", "b", "c"], steps) }
+test "any steps agree with the grid" (steps: Steps) {
+  expect_agreement(["a", "b", "c"], steps.map(step => Event.step(step)))
+}
+
+test "any steps and changes of range agree with the grid" (events: Events) {
+  expect_agreement(["a", "b", "c"], events)
+}
 
 fn random_step(edit rng: random.Rng) -> Step {
   (pattern, pick) = (u8(rng.below(256)), u8(rng.below(256)))
@@ -208,5 +301,21 @@ fn random_step(edit rng: random.Rng) -> Step {
 test "a long run agrees with the grid, with few options or many" {
   var rng = random.new(2027)
   names = ["a", "b", "c", "d", "e", "f", "g"]
-  expect_agreement(names[..each(0, 1, 3, 7)], List.filled_by(250, _ => random_step(edit rng)))
+  expect_agreement(
+    names[..each(0, 1, 3, 7)],
+    List.filled_by(250, _ => Event.step(random_step(edit rng))),
+  )
+}
+
+fn random_event(edit rng: random.Rng) -> Event {
+  if rng.below(6) > 0 { return :step(random_step(edit rng)) }
+  seed = u8(rng.below(256))
+  changes: List<Change> = [:withdraw(seed)]
+  :change(changes[rng.below(changes.size)])
+}
+
+test "a long run with changes of range agrees with the grid, with few options or many" {
+  var rng = random.new(u64(each(0..3)))
+  names = ["a", "b", "c", "d", "e", "f", "g"]
+  expect_agreement(names[..each(0, 1, 3, 7)], List.filled_by(150, _ => random_event(edit rng)))
 }

@@ -1,0 +1,108 @@
+// The editions that a list offers, and the ways to change them.
+
+part of variants
+
+// A change of range that would have left no edition offered.
+pub data NoEditionLeft {}
+
+NoEditionLeft is Shown {
+  fn text(self) -> Text { "no edition would be left" }
+}
+
+// Returns the condition that just the offered editions meet.
+pub fn VariantList.range(self) -> Condition {
+  claim result.options == @options
+  claim every edition: Size { result.editions.has(edition) == @offers(edition) }
+
+  @options.condition_of(@offered_among(@options.always().editions))
+}
+
+// Stops offering the editions that meet the condition, and forgets what only they had.
+pub fn VariantList.withdraw(edit self, condition: Condition) fails NoEditionLeft {
+  require condition.options == @options
+  claim succeeds == any edition: Size {
+    (old self).offers(edition) and not condition.editions.has(edition)
+  }
+
+  claim @options == old @options and if fails { identical(self, old self) }
+  claim if succeeds {
+    every edition: Size {
+      @offers(edition) == ((old self).offers(edition) and not condition.editions.has(edition))
+    }
+  }
+
+  claim if succeeds { @is_copied_from(old self, edition => edition) }
+
+  if not @range().and_also(condition.negated()).can_be_met() { fail NoEditionLeft {} }
+  origins = List.filled_by(@options.configuration_count(), edition => {
+    if condition.editions.has(edition) { none } else { some(Size(edition)) }
+  })
+
+  @change_range(@options, origins)
+}
+
+// Makes each edition of these options a copy of its origin. One that has no origin, or whose origin
+// isn't offered, isn't offered either.
+fn VariantList.change_range(edit self, take options: Options, origins: [Size?]) {
+  require origins.size == options.configuration_count()
+
+  var carrier = Carrier.new(copy origins), items = List<Item<T>>(), pool = Pool.new()
+  range = carrier.carry(@range().editions)
+  for item in take @items.take() {
+    carried = item.carried_over(edit carrier, edit pool)
+    if not carried.versions.is_empty() { items.push(carried) }
+  }
+
+  @withdrawn = options.always().editions.difference(range)
+  @options = options
+  @items = items
+  @pool = pool
+}
+
+// Returns those of these editions that are offered, which costs nothing if none is withdrawn.
+fn VariantList.offered_among(self, editions: Frozen<EditionSet>) -> Frozen<EditionSet> {
+  claim every edition: Size {
+    result.has(edition) == (editions.has(edition) and not @withdrawn.has(edition))
+  }
+
+  if @withdrawn.is_empty() { editions } else { Frozen.of(editions.difference(@withdrawn)) }
+}
+
+fn VariantList.check_offered(self, through: Configuration) fails NotOffered {
+  if @withdrawn.has(through.number) { fail NotOffered { edition: through } }
+}
+
+pub spec fn VariantList.offers(self, edition: Int) -> Bool {
+  0 <= edition < @options.configuration_count() and not @withdrawn.has(edition)
+}
+
+pub spec fn VariantList.picks(self, condition: Condition, edition: Size) -> Bool {
+  @offers(edition) and condition.editions.has(edition)
+}
+
+pub spec fn VariantList.has_range_of(self, other: VariantList<T>) -> Bool {
+  @options == other.options and @withdrawn == other.withdrawn
+}
+
+// Whether each offered edition has the values that its origin had, and any two of them share and
+// interleave their items as their origins did. That's all that `translate` depends on.
+pub spec fn VariantList.is_copied_from(
+  self,
+  before: VariantList<T>,
+  origin: fn(Size) -> Size,
+) -> Bool {
+  every one: Size, other: Size {
+    if @offers(one) and @offers(other) {
+      identical(@values(one), before.values(origin(one)))
+        and overlap(@items, one, other) == overlap(before.items, origin(one), origin(other))
+    }
+  }
+}
+
+// For each item that either of two editions has, whether the first has it and whether the second
+// does.
+spec fn overlap<T: Owned>(items: [Item<T>], one: Size, other: Size) -> [(Bool, Bool)] {
+  items.flat_map(item => {
+    if item.is_in(one) or item.is_in(other) { [(item.is_in(one), item.is_in(other))] } else { [] }
+  })
+}

@@ -1,0 +1,138 @@
+// Examples of changing the range, on a manual that's sold for exactly one of three regions.
+import variants {
+  Configuration, EditionSize, NoEditionLeft, NotOffered, Options, OrderConflict, OutOfRange,
+  VariantList,
+}
+
+type Manual = VariantList<Text>
+
+fn manual() -> Manual {
+  var list = VariantList<Text>.new(Options.new(["eu", "us", "uk", "pro"]))
+  append(edit list, "Unpack", "always")
+  append(edit list, "CE", "eu")
+  append(edit list, "FCC", "us")
+  append(edit list, "Calibrate", "pro")
+  append(edit list, "Plug in", "always")
+  list
+}
+
+const not_one_region = "eu and us or eu and uk or us and uk or not (eu or us or uk)"
+
+fn one_region() -> Manual {
+  var list = manual()
+  withdraw(edit list, not_one_region)
+  list
+}
+
+fn append(edit list: Manual, value: Str, condition: Str) {
+  list.append(value, list.options.condition(condition))
+}
+
+fn withdraw(edit list: Manual, condition: Str) { list.withdraw(list.options.condition(condition)) }
+
+fn at(list: Manual, names_on: Str) -> Configuration {
+  list.options.configuration(names_on.words().list())
+}
+
+fn reads(list: Manual, names_on: Str) -> Text { list.edition(at(list, names_on)).join(", ") }
+
+fn offered(list: Manual) -> List<Text> {
+  list.options.configurations().filter(edition => edition.meets(list.range())).map(each => "{each}")
+}
+
+// How many items and conditions are stored.
+fn counts(list: Manual) -> (Int, Int) { (list.item_count(), list.condition_count()) }
+
+fn expect_unchanged(list: Manual, before: Manual) {
+  expect list.options == before.options and list.range() == before.range()
+  expect list.entries() == before.entries() and counts(list) == counts(before)
+}
+
+test "at first every edition is offered" {
+  list = manual()
+  expect list.range() == list.options.always()
+}
+
+test "the shortest and longest are among the offered editions" {
+  list = one_region()
+  expect offered(list) == ["[eu]", "[us]", "[uk]", "[eu, pro]", "[us, pro]", "[uk, pro]"]
+  expect list.shortest() == EditionSize { configuration: at(list, "uk"), size: 2 }
+  expect list.longest() == EditionSize { configuration: at(list, "eu pro"), size: 4 }
+}
+
+test "if every edition is empty, the first that's offered is the shortest and the longest" {
+  var list = VariantList<Text>.new(manual().options)
+  withdraw(edit list, "not us")
+  expect list.shortest() == EditionSize { configuration: at(list, "us"), size: 0 }
+  expect list.longest() == list.shortest()
+}
+
+test "an edition that isn't offered reads and translates as an empty list" {
+  list = one_region()
+  (eu, both) = (at(list, "eu"), at(list, "eu us"))
+  expect list.size(both) == 0 and list.edition(both).is_empty()
+  expect list.get(both, 0) is none and list.condition_at(both, 0) is none
+  expect list.translate(eu, 0, both) == :missing(0)
+  expect list.translate(both, 0, eu) fails OutOfRange { position: 0, size: 0 }
+  expect list.translate_gap(eu, 2, both) == 0 and list.translate_gap(both, 0, eu) == 3
+}
+
+test "an edit through an edition that isn't offered is refused, whatever its position" {
+  var list = one_region()
+  (edition, position) = (at(list, "eu us"), each(-1, 0, 9))
+  expect list.insert(edition, position, "New", :everywhere) fails NotOffered { edition }
+  expect list.remove(edition, position, :everywhere) fails NotOffered { edition }
+  expect list.replace(edition, position, "New", :everywhere) fails NotOffered { edition }
+  expect list.move(edition, position, position, :everywhere) fails NotOffered { edition }
+  expect_unchanged(list, one_region())
+}
+
+test "appends and scopes reach only offered editions" {
+  var list = one_region()
+  append(edit list, "Both", "eu and us")
+  expect list.item_count() == 5
+
+  list.insert(at(list, "uk"), 0, "Read this", :everywhere)
+  expect list.condition_at(at(list, "uk"), 0) == list.range()
+  expect list.size(at(list, "eu us")) == 0 and counts(list) == (6, 4)
+}
+
+test "only an offered edition can block a move, or keep an item stored" {
+  var list = manual()
+  expect list.move(at(list, "eu pro"), 1, 2, :only_here) fails OrderConflict { .. }
+
+  withdraw(edit list, not_one_region)
+  list.move(at(list, "eu pro"), 1, 2, :only_here)
+  expect reads(list, "eu pro") == "Unpack, Calibrate, CE, Plug in"
+  for other in ["eu", "us", "uk", "us pro", "uk pro"] {
+    expect reads(list, other) == reads(manual(), other)
+  }
+
+  list.remove(at(list, "eu"), 1, :here_and(list.options.condition("eu and not us and not uk")))
+  expect counts(list) == (4, 3)
+}
+
+test "a withdrawal drops what only its editions had, and merges conditions that now agree" {
+  var list = manual()
+  append(edit list, "Both", "eu and us")
+  append(edit list, "Recycle", "not us and not uk")
+  expect counts(list) == (7, 6)
+  withdraw(edit list, not_one_region)
+  expect counts(list) == (6, 4)
+}
+
+test "editions may be withdrawn again, but not the last of them" {
+  var list = one_region()
+  withdraw(edit list, each(not_one_region, "never"))
+  expect_unchanged(list, one_region())
+
+  withdraw(edit list, "uk")
+  before = copy list
+  expect list.withdraw(list.options.condition("eu or us")) fails NoEditionLeft {}
+  expect_unchanged(list, before)
+}
+
+test "a refusal says what was wrong" {
+  expect "{NotOffered { edition: at(manual(), "eu us") }}" == "the edition [eu, us] isn't offered"
+  expect "{NoEditionLeft {}}" == "no edition would be left"
+}
