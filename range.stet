@@ -41,6 +41,41 @@ pub fn VariantList.withdraw(edit self, condition: Condition) fails NoEditionLeft
   @change_range(@options, origins)
 }
 
+// Offers each edition that meets the condition and has an offered model, as a copy of that model,
+// and returns how many are new. An edition's model differs from it in just the named options.
+pub fn VariantList.offer(edit self, condition: Condition, names: [Str]) -> Size fails OptionError {
+  require condition.options == @options
+  claim succeeds == every name in names { @options.has_name(name) }
+  claim @options == old @options and if fails { identical(self, old self) }
+  claim if succeeds {
+    switched = @options.configuration(names).number
+    editions = range_list(0, @options.configuration_count())
+    result == editions.count(edition => (old self).would_offer(condition, switched, edition))
+      and editions.all(edition => {
+        @offers(edition)
+          == ((old self).offers(edition) or (old self).would_offer(condition, switched, edition))
+      })
+      and @is_copied_from(old self, edition => {
+        if (old self).offers(edition) { edition } else { edition ^ switched }
+      })
+  }
+
+  switched = @options.configuration(names).number
+  var origins = List<Size?>(), offered_count = 0
+  for edition in 0..@options.configuration_count() {
+    model = Size(edition ^ switched)
+    if condition.editions.has(edition) and @withdrawn.has(edition) and not @withdrawn.has(model) {
+      origins.push(model)
+      offered_count += 1
+    } else {
+      origins.push(edition)
+    }
+  }
+
+  @change_range(@options, origins)
+  offered_count
+}
+
 // Makes each edition of these options a copy of its origin. One that has no origin, or whose origin
 // isn't offered, isn't offered either.
 fn VariantList.change_range(edit self, take options: Options, origins: [Size?]) {
@@ -78,6 +113,16 @@ pub spec fn VariantList.offers(self, edition: Int) -> Bool {
 
 pub spec fn VariantList.picks(self, condition: Condition, edition: Size) -> Bool {
   @offers(edition) and condition.editions.has(edition)
+}
+
+// `switched` has a bit for each option in which an edition differs from its model.
+pub spec fn VariantList.would_offer(
+  self,
+  condition: Condition,
+  switched: Size,
+  edition: Size,
+) -> Bool {
+  condition.editions.has(edition) and not @offers(edition) and @offers(edition ^ switched)
 }
 
 pub spec fn VariantList.has_range_of(self, other: VariantList<T>) -> Bool {

@@ -40,6 +40,11 @@ fn Grid.withdraw(edit self, picked: [Bool]) {
   }
 }
 
+fn Grid.copy_column(edit self, from: Int, to: Int) {
+  @offered[to] = true
+  for edit row in @rows { row.cells[to] = row.cells[from] }
+}
+
 fn Grid.drop_empty_rows(edit self) { @rows.retain(row => row.cells.any(cell => cell is not none)) }
 
 // The different sets of editions that show one of the values.
@@ -171,8 +176,13 @@ fn take_step(edit list: VariantList<Int>, edit grid: Grid, step: Step, value: In
   grid.drop_empty_rows()
 }
 
-// A seed stands for some of the editions.
-type Change = withdraw(u8)
+// A seed stands for some of the editions, and an offer has another for some of the names.
+type Change = withdraw(u8) | offer(u8, u8)
+
+// Returns the place in `options.configurations()` of the one that has these options on.
+fn column_of(options: Options, names_on: [Text]) -> Int {
+  names_on.sum(name => 1 << (options.names.find(name) else panic("it's one of the options")))
+}
 
 // Picks about a quarter, a half or three quarters of the editions.
 fn picked_by(seed: u8, count: Size) -> List<Bool> {
@@ -194,6 +204,18 @@ fn make_change(edit list: VariantList<Int>, edit grid: Grid, change: Change) {
       } else {
         expect list.withdraw(condition_of(options, picked)) fails NoEditionLeft {}
       }
+    }
+    :offer(seed, name_seed) => {
+      picked = picked_by(seed, editions.size)
+      is_named = picked_by(name_seed, options.names.size)
+      names = options.names.filter(name => options.names.find(name) is some(at) and is_named[at])
+      models = configurations.map(own => {
+        column_of(options, options.names.filter(name => own.is_on(name) != names.has(name)))
+      })
+
+      new = editions.filter(at => picked[at] and not grid.offered[at] and grid.offered[models[at]])
+      expect list.offer(condition_of(options, picked), names) == new.size
+      for edition in new { grid.copy_column(models[edition], edition) }
     }
   }
 
@@ -309,8 +331,8 @@ test "a long run agrees with the grid, with few options or many" {
 
 fn random_event(edit rng: random.Rng) -> Event {
   if rng.below(6) > 0 { return :step(random_step(edit rng)) }
-  seed = u8(rng.below(256))
-  changes: List<Change> = [:withdraw(seed)]
+  (seed, pick) = (u8(rng.below(256)), u8(rng.below(256)))
+  changes: List<Change> = [:withdraw(seed), :offer(seed, pick), :offer(seed, pick)]
   :change(changes[rng.below(changes.size)])
 }
 

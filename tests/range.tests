@@ -30,6 +30,10 @@ fn append(edit list: Manual, value: Str, condition: Str) {
 
 fn withdraw(edit list: Manual, condition: Str) { list.withdraw(list.options.condition(condition)) }
 
+fn offer(edit list: Manual, condition: Str, names: [Str]) -> Int {
+  list.offer(list.options.condition(condition), names)
+}
+
 fn at(list: Manual, names_on: Str) -> Configuration {
   list.options.configuration(names_on.words().list())
 }
@@ -129,6 +133,41 @@ test "editions may be withdrawn again, but not the last of them" {
   withdraw(edit list, "uk")
   before = copy list
   expect list.withdraw(list.options.condition("eu or us")) fails NoEditionLeft {}
+  expect_unchanged(list, before)
+}
+
+test "an edition that's offered again is a copy of its model, and nothing of its own comes back" {
+  var list = one_region()
+  list.replace(at(list, "uk"), 1, "BS plug", :here_and(list.options.on("uk")))
+  expect list.entries().size == 6
+  withdraw(edit list, "uk")
+  expect list.entries().size == 5
+
+  expect offer(edit list, "uk and not eu", ["eu", "uk"]) == 2
+  expect reads(list, "uk") == "Unpack, CE, Plug in"
+  expect list.item_count() == 5 and list.translate(at(list, "uk"), 1, at(list, "eu")) == :at(1)
+}
+
+test "an offer skips editions that are offered, or whose models aren't" {
+  var list = one_region()
+  expect offer(edit list, "always", []) == 0
+  expect offer(edit list, "always", ["pro"]) == 0
+  expect offer(edit list, "eu and not us and not uk", ["eu", "us"]) == 0
+  expect_unchanged(list, one_region())
+}
+
+test "naming an option twice in an offer is the same as naming it once" {
+  var list = one_region()
+  expect offer(edit list, "eu and us", ["us", "us"]) == 2
+  expect reads(list, "eu us") == "Unpack, CE, Plug in"
+}
+
+test "an offer with an unknown name changes nothing" {
+  var list = one_region()
+  withdraw(edit list, "uk")
+  before = copy list
+  expect list.offer(list.options.on("uk"), ["tall"]) fails :unknown("tall")
+  expect list.offer(list.options.on("uk"), ["uk", "tall"]) fails :unknown("tall")
   expect_unchanged(list, before)
 }
 
