@@ -60,6 +60,15 @@ pub fn Options.new(names: [Str]) -> Options fails OptionError {
   Options { names: Frozen.of(names.map(name => copy name)) }
 }
 
+// Returns these options with one more at the end.
+internal fn Options.with_name(self, name: Str) -> Options fails OptionError {
+  claim succeeds == @has_room_for(name)
+  claim if succeeds { result.names.value == @names.value + [copy name] }
+
+  names = @names.value + [copy name]
+  Options.new(names)
+}
+
 // A name that had any of these couldn't be read back from a condition's text.
 const keywords: List<Text> = ["and", "or", "not", "always", "never"]
 fn is_name_char(c: Char) -> Bool { not (c.is_space() or c is '(' | ')') }
@@ -226,6 +235,10 @@ pub fn Condition.can_be_met(self) -> Bool {
 
 pub spec fn Options.has_name(self, name: Str) -> Bool {
   any known in @names { known == name }
+}
+
+pub spec fn Options.has_room_for(self, name: Str) -> Bool {
+  @names.size < 16 and is_valid_name(name) and not @has_name(name)
 }
 
 // Whether the option that has this place among the names is on in an edition.

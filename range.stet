@@ -76,6 +76,32 @@ pub fn VariantList.offer(edit self, condition: Condition, names: [Str]) -> Size 
   offered_count
 }
 
+// Adds an option after the others. Each offered edition becomes two, with the option off and on.
+// The list then has new options, so configurations and conditions have to be made again.
+pub fn VariantList.add_option(edit self, name: Str) fails OptionError {
+  spec count = (old @options).configuration_count()
+  claim succeeds == (old @options).has_room_for(name)
+  claim if fails { identical(self, old self) }
+  claim if succeeds {
+    @options.names.value == (old @options).names.value + [copy name]
+  }
+
+  claim if succeeds {
+    every edition in 0..count {
+      @offers(edition) == (old self).offers(edition)
+        and @offers(count + edition) == (old self).offers(edition)
+    }
+  }
+
+  claim if succeeds {
+    @is_copied_from(old self, edition => if edition < count { edition } else { edition - count })
+  }
+
+  options = @options.with_name(name)
+  editions = List.filled_by(@options.configuration_count(), edition => some(Size(edition)))
+  @change_range(options, editions + editions)
+}
+
 // Makes each edition of these options a copy of its origin. One that has no origin, or whose origin
 // isn't offered, isn't offered either.
 fn VariantList.change_range(edit self, take options: Options, origins: [Size?]) {

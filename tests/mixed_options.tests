@@ -80,3 +80,13 @@ test "a configuration or a condition of other options is a panic" {
 test "options that were made separately from the same names can be mixed" {
   expect call_with(each(Argument.all), ["pro", "metric"]) succeeds
 }
+
+test "a configuration from before an option was added is of other options" {
+  sim.allow_panics(1)
+  expect tasks.isolated(() => {
+    var list = VariantList<Int>.new(Options.new(["pro"]))
+    earlier = list.options.configuration([])
+    list.add_option("metric")
+    list.size(earlier)
+  }) fails tasks.StopReport { reason: :panic, .. }
+}

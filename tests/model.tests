@@ -45,6 +45,12 @@ fn Grid.copy_column(edit self, from: Int, to: Int) {
   for edit row in @rows { row.cells[to] = row.cells[from] }
 }
 
+// Makes the grid again from these of its columns.
+fn Grid.choose_columns(edit self, columns: [Int]) {
+  @offered = columns.map(column => @offered[column])
+  for edit row in @rows { row.cells = columns.map(column => row.cells[column]) }
+}
+
 fn Grid.drop_empty_rows(edit self) { @rows.retain(row => row.cells.any(cell => cell is not none)) }
 
 // The different sets of editions that show one of the values.
@@ -177,7 +183,10 @@ fn take_step(edit list: VariantList<Int>, edit grid: Grid, step: Step, value: In
 }
 
 // A seed stands for some of the editions, and an offer has another for some of the names.
-type Change = withdraw(u8) | offer(u8, u8)
+type Change = withdraw(u8) | offer(u8, u8) | add_option(u8)
+
+// Seven options are enough for a condition to take more than one word, and keep the grid small.
+const all_names: List<Text> = ["a", "b", "c", "d", "e", "f", "g"]
 
 // Returns the place in `options.configurations()` of the one that has these options on.
 fn column_of(options: Options, names_on: [Text]) -> Int {
@@ -216,6 +225,18 @@ fn make_change(edit list: VariantList<Int>, edit grid: Grid, change: Change) {
       new = editions.filter(at => picked[at] and not grid.offered[at] and grid.offered[models[at]])
       expect list.offer(condition_of(options, picked), names) == new.size
       for edition in new { grid.copy_column(models[edition], edition) }
+    }
+    :add_option(pick) => {
+      name = all_names[Int(pick) % all_names.size]
+      if options.names.has(name) {
+        expect list.add_option(name) fails :repeated(name)
+      } else {
+        list.add_option(name)
+        expect list.options.names.value == options.names.value + [name]
+        grid.choose_columns(list.options.configurations().map(new => {
+          column_of(options, new.names_on().filter(other => other != name))
+        }))
+      }
     }
   }
 
@@ -332,12 +353,16 @@ test "a long run agrees with the grid, with few options or many" {
 fn random_event(edit rng: random.Rng) -> Event {
   if rng.below(6) > 0 { return :step(random_step(edit rng)) }
   (seed, pick) = (u8(rng.below(256)), u8(rng.below(256)))
-  changes: List<Change> = [:withdraw(seed), :offer(seed, pick), :offer(seed, pick)]
+  changes: List<Change> = [
+    :withdraw(seed),
+    :offer(seed, pick),
+    :offer(seed, pick),
+    :add_option(pick),
+  ]
   :change(changes[rng.below(changes.size)])
 }
 
 test "a long run with changes of range agrees with the grid, with few options or many" {
   var rng = random.new(u64(each(0..3)))
-  names = ["a", "b", "c", "d", "e", "f", "g"]
-  expect_agreement(names[..each(0, 1, 3, 7)], List.filled_by(150, _ => random_event(edit rng)))
+  expect_agreement(all_names[..each(0, 1, 3, 7)], List.filled_by(150, _ => random_event(edit rng)))
 }

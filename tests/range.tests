@@ -171,6 +171,43 @@ test "an offer with an unknown name changes nothing" {
   expect_unchanged(list, before)
 }
 
+test "a new option doubles each offered edition" {
+  var list = one_region()
+  list.add_option("ca")
+  expect list.options == Options.new(["eu", "us", "uk", "pro", "ca"])
+  expect offered(list).size == 12 and counts(list) == (5, 4)
+  expect reads(list, each("us", "us ca")) == "Unpack, FCC, Plug in"
+}
+
+test "a new region starts as a copy of an old one, and can then differ" {
+  var list = one_region()
+  list.add_option("ca")
+  withdraw(edit list, "ca")
+  expect offer(edit list, "ca and not us", ["us", "ca"]) == 2
+  expect offered(list)[6..] == ["[ca]", "[pro, ca]"]
+  expect offer(edit list, "ca and not us", ["us", "ca"]) == 0
+  expect list.item_count() == 5 and list.translate(at(list, "ca"), 1, at(list, "us")) == :at(1)
+
+  list.replace(at(list, "ca"), 1, "ICES", :here_and(list.options.on("ca")))
+  expect reads(list, "ca") == "Unpack, ICES, Plug in"
+    and reads(list, "us") == "Unpack, FCC, Plug in"
+}
+
+test "a repeated, bad or seventeenth name changes nothing" {
+  var list = one_region()
+  withdraw(edit list, "uk")
+  before = copy list
+  expect list.add_option("eu") fails :repeated("eu")
+  expect list.add_option("not") fails :bad_name("not")
+  expect_unchanged(list, before)
+
+  for number in 0..12 { list.add_option("o{number}") }
+  full = copy list
+  expect list.add_option("o12") fails :too_many(17)
+  expect_unchanged(list, full)
+  expect reads(list, "us pro o0 o11") == "Unpack, FCC, Calibrate, Plug in"
+}
+
 test "a refusal says what was wrong" {
   expect "{NotOffered { edition: at(manual(), "eu us") }}" == "the edition [eu, us] isn't offered"
   expect "{NoEditionLeft {}}" == "no edition would be left"
