@@ -69,6 +69,16 @@ internal fn Options.with_name(self, name: Str) -> Options fails OptionError {
   Options.new(names)
 }
 
+// Returns these options without the one that has this place among the names.
+internal fn Options.without_bit(self, bit: Size) -> Options {
+  require bit < @names.size
+  claim result.names.value == @names.without(bit)
+
+  var names = copy @names.value
+  names.remove(bit)
+  Options { names: Frozen.of(names) }
+}
+
 // A name that had any of these couldn't be read back from a condition's text.
 const keywords: List<Text> = ["and", "or", "not", "always", "never"]
 fn is_name_char(c: Char) -> Bool { not (c.is_space() or c is '(' | ')') }
@@ -110,7 +120,7 @@ internal fn Options.numbered(self, number: Size) -> Configuration {
   Configuration { options: self, number }
 }
 
-fn Options.bit_of(self, name: Str) -> Size fails OptionError {
+internal fn Options.bit_of(self, name: Str) -> Size fails OptionError {
   claim if succeeds { result < @names.size and @names[result] == name }
 
   @names.find_where(known => known == name) else fail :unknown(name)

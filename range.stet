@@ -9,6 +9,9 @@ NoEditionLeft is Shown {
   fn text(self) -> Text { "no edition would be left" }
 }
 
+// The editions that stay when an option is retired.
+pub type Retirement = keep_on | keep_off
+
 // Returns the condition that just the offered editions meet.
 pub fn VariantList.range(self) -> Condition {
   claim result.options == @options
@@ -100,6 +103,51 @@ pub fn VariantList.add_option(edit self, name: Str) fails OptionError {
   options = @options.with_name(name)
   editions = List.filled_by(@options.configuration_count(), edition => some(Size(edition)))
   @change_range(options, editions + editions)
+}
+
+// Takes an option away, along with the editions that have the setting which isn't kept. The list
+// then has new options, so configurations and conditions have to be made again.
+pub fn VariantList.retire_option(edit self, name: Str, retirement: Retirement)
+    fails OptionError | NoEditionLeft {
+  spec is_on = retirement is :keep_on
+  claim (fails OptionError) == not (old @options).has_name(name)
+  claim if fails { identical(self, old self) }
+  claim every bit, known in (old @options).names {
+    if known == name {
+      succeeds == any edition: Size {
+        (old self).offers(edition) and is_on_in(edition, bit) == is_on
+      }
+    }
+  }
+
+  claim if succeeds {
+    bit = (old @options).bit_of(name)
+    @options.names.value == (old @options).names.without(bit)
+      and (every edition in 0..@options.configuration_count() {
+        @offers(edition) == (old self).offers(with_setting(edition, bit, is_on))
+      })
+      and @is_copied_from(old self, edition => with_setting(edition, bit, is_on))
+  }
+
+  bit = @options.bit_of(name)
+  options = @options.without_bit(bit)
+  origins = List.filled_by(options.configuration_count(), edition => {
+    some(with_setting(edition, bit, retirement is :keep_on))
+  })
+
+  if @range().editions.copies(origins).is_empty() { fail NoEditionLeft {} }
+  @change_range(options, origins)
+}
+
+// Returns the number that an edition has if one more option is put in at this place.
+fn with_setting(edition: Size, bit: Size, is_on: Bool) -> Size {
+  require edition < 1 << 15, bit < 16
+  claim is_on_in(result, bit) == is_on
+  claim every other in 0..15 {
+    is_on_in(result, if other < bit { other } else { other + 1 }) == is_on_in(edition, other)
+  }
+
+  (edition >> bit << (bit + 1)) | (Int(is_on) << bit) | (edition & ((1 << bit) - 1))
 }
 
 // Makes each edition of these options a copy of its origin. One that has no origin, or whose origin

@@ -7,7 +7,7 @@ part range, proofs/variants
 
 import scan
 import ./carrier { Carrier }
-import ./conditions
+import ./conditions { is_on_in }
 import ./edition_set { EditionSet }
 import ./item { Item, showing_a_version, some_edition_has, values_of }
 import ./pool { Pool }

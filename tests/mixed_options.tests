@@ -81,12 +81,13 @@ test "options that were made separately from the same names can be mixed" {
   expect call_with(each(Argument.all), ["pro", "metric"]) succeeds
 }
 
-test "a configuration from before an option was added is of other options" {
+test "a configuration from before an option was added or retired is of other options" {
   sim.allow_panics(1)
+  is_added = each(true, false)
   expect tasks.isolated(() => {
     var list = VariantList<Int>.new(Options.new(["pro"]))
     earlier = list.options.configuration([])
-    list.add_option("metric")
+    if is_added { list.add_option("metric") } else { list.retire_option("pro", :keep_off) }
     list.size(earlier)
   }) fails tasks.StopReport { reason: :panic, .. }
 }

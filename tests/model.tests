@@ -1,8 +1,8 @@
 // Compares the package with a grid that has a row for each item and a column for each edition.
 import random
 import variants {
-  Condition, Configuration, NoEditionLeft, NotOffered, Options, OrderConflict, OutOfRange, Place,
-  Scope, VariantList,
+  Condition, Configuration, NoEditionLeft, NotOffered, OptionError, Options, OrderConflict,
+  OutOfRange, Place, Retirement, Scope, VariantList,
 }
 
 // Each edit writes a value that no other has, so a row's first value also identifies it.
@@ -183,7 +183,7 @@ fn take_step(edit list: VariantList<Int>, edit grid: Grid, step: Step, value: In
 }
 
 // A seed stands for some of the editions, and an offer has another for some of the names.
-type Change = withdraw(u8) | offer(u8, u8) | add_option(u8)
+type Change = withdraw(u8) | offer(u8, u8) | add_option(u8) | retire_option(u8, Bool)
 
 // Seven options are enough for a condition to take more than one word, and keep the grid small.
 const all_names: List<Text> = ["a", "b", "c", "d", "e", "f", "g"]
@@ -236,6 +236,21 @@ fn make_change(edit list: VariantList<Int>, edit grid: Grid, change: Change) {
         grid.choose_columns(list.options.configurations().map(new => {
           column_of(options, new.names_on().filter(other => other != name))
         }))
+      }
+    }
+    :retire_option(pick, is_on) => {
+      name = all_names[Int(pick) % all_names.size]
+      retirement: Retirement = if is_on { :keep_on } else { :keep_off }
+      if not options.names.has(name) {
+        expect list.retire_option(name, retirement) fails OptionError.unknown(name)
+      } else if editions.any(at => grid.offered[at] and configurations[at].is_on(name) == is_on) {
+        list.retire_option(name, retirement)
+        expect list.options.names.value == options.names.filter(other => other != name)
+        grid.choose_columns(list.options.configurations().map(new => {
+          column_of(options, new.names_on() + if is_on { [name] } else { [] })
+        }))
+      } else {
+        expect list.retire_option(name, retirement) fails NoEditionLeft {}
       }
     }
   }
@@ -358,6 +373,7 @@ fn random_event(edit rng: random.Rng) -> Event {
     :offer(seed, pick),
     :offer(seed, pick),
     :add_option(pick),
+    :retire_option(pick, seed % 2 == 0),
   ]
   :change(changes[rng.below(changes.size)])
 }

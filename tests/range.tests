@@ -1,7 +1,7 @@
 // Examples of changing the range, on a manual that's sold for exactly one of three regions.
 import variants {
-  Configuration, EditionSize, NoEditionLeft, NotOffered, Options, OrderConflict, OutOfRange,
-  VariantList,
+  Configuration, EditionSize, NoEditionLeft, NotOffered, OptionError, Options, OrderConflict,
+  OutOfRange, VariantList,
 }
 
 type Manual = VariantList<Text>
@@ -206,6 +206,44 @@ test "a repeated, bad or seventeenth name changes nothing" {
   expect list.add_option("o12") fails :too_many(17)
   expect_unchanged(list, full)
   expect reads(list, "us pro o0 o11") == "Unpack, FCC, Calibrate, Plug in"
+}
+
+test "retiring an option keeps the editions that had it off" {
+  var list = one_region()
+  list.retire_option("pro", :keep_off)
+  expect list.options == Options.new(["eu", "us", "uk"])
+  expect offered(list) == ["[eu]", "[us]", "[uk]"] and counts(list) == (4, 3)
+  expect reads(list, "uk") == "Unpack, Plug in"
+}
+
+test "retiring an option keeps the editions that had it on" {
+  var list = one_region()
+  list.retire_option("pro", :keep_on)
+  expect offered(list) == ["[eu]", "[us]", "[uk]"] and counts(list) == (5, 3)
+  expect reads(list, "uk") == "Unpack, Calibrate, Plug in"
+}
+
+test "the options after a retired one keep their order and their meanings" {
+  var list = one_region()
+  list.retire_option("eu", :keep_on)
+  expect list.options == Options.new(["us", "uk", "pro"])
+  expect offered(list) == ["[]", "[pro]"] and counts(list) == (4, 2)
+  expect reads(list, "pro") == "Unpack, CE, Calibrate, Plug in"
+}
+
+test "every option can be retired, which leaves a plain list" {
+  var list = manual()
+  for name in ["us", "pro", "eu", "uk"] { list.retire_option(name, :keep_on) }
+  expect offered(list) == ["[]"] and counts(list) == (5, 1)
+}
+
+test "retiring an unknown option, or keeping a setting that isn't offered, changes nothing" {
+  var list = one_region()
+  withdraw(edit list, "uk")
+  before = copy list
+  expect list.retire_option("uk", :keep_on) fails NoEditionLeft {}
+  expect list.retire_option("tall", :keep_off) fails OptionError.unknown("tall")
+  expect_unchanged(list, before)
 }
 
 test "a refusal says what was wrong" {
