@@ -1,6 +1,6 @@
 // Yes-or-no options, the configurations that set them, and conditions over them.
 
-part condition_parser, condition_printer
+part condition_describer, condition_parser, condition_printer
 
 import ./edition_set { EditionSet }
 

@@ -20,6 +20,24 @@ pub fn VariantList.range(self) -> Condition {
   @options.condition_of(@offered_among(@options.always().editions))
 }
 
+// Returns a short text that picks the same offered editions as the condition does. It prefers to
+// name options that are on, and says nothing reliable about editions that aren't offered.
+pub fn VariantList.describe(self, condition: Condition) -> Text {
+  require condition.options == @options
+  claim @options.condition(result).and_also(@range()) == condition.and_also(@range())
+
+  range = @range()
+  text = condition.described_within(range)
+
+  // Finding the text isn't proved, and a wrong one would put a step in the wrong manual.
+  meaning = @options.condition(text) catch _ { panic("a description always reads back") }
+  if meaning.and_also(range) != condition.and_also(range) {
+    panic("a description picks the editions that its condition does")
+  }
+
+  text
+}
+
 // Stops offering the editions that meet the condition, and forgets what only they had.
 pub fn VariantList.withdraw(edit self, condition: Condition) fails NoEditionLeft {
   require condition.options == @options

@@ -29,6 +29,7 @@ type Argument =
   | move_scope
   | withdraw
   | offer
+  | describe
 
 // Makes a call on the options [pro, metric], with one argument from options that have these names.
 // It only mentions edition 0, which all options have, so no check of a range can refuse it.
@@ -64,6 +65,7 @@ fn call_with(argument: Argument, names: [Str]) {
     :move_scope => list.move(own, 0, 0, :here_and(condition))
     :withdraw => list.withdraw(condition)
     :offer => _ = list.offer(condition, ["pro"])
+    :describe => _ = list.describe(condition)
   }
 }
 

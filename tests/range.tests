@@ -125,6 +125,19 @@ test "a withdrawal drops what only its editions had, and merges conditions that 
   expect counts(list) == (6, 4)
 }
 
+test "a description leaves out the range, and names options that are on" {
+  var list = manual()
+  append(edit list, "Both", "eu and us")
+  append(edit list, "Recycle", "not us and not uk")
+  withdraw(edit list, not_one_region)
+  expect list.entries().map(entry => list.describe(entry.condition))
+    == ["always", "eu", "us", "pro", "always", "eu"]
+  expect list.describe(list.options.condition("not (us or uk or pro)")) == "eu and not pro"
+  expect list.describe(list.options.condition("eu and us")) == "never"
+  expect list.describe(list.options.condition("not eu")) == "us or uk"
+  expect "{list.entries()[1].condition}" == "eu and not us and not uk"
+}
+
 test "editions may be withdrawn again, but not the last of them" {
   var list = one_region()
   withdraw(edit list, each(not_one_region, "never"))
