@@ -26,6 +26,29 @@ fn edit_round(edit list: VariantList<Int>, edit rng: random.Rng, edit plain: Lis
   plain.insert(b, plain.remove(a))
 }
 
+// Changes the range in each way. The basic edition is kept throughout.
+fn change_the_range(edit list: VariantList<Int>) {
+  basic = list.edition(list.options.configuration([]))
+  timed("a withdrawal", () => list.withdraw(list.options.condition("o0 and o9")))
+  timed("describing {round_count} conditions", () => {
+    through = list.options.configuration([])
+    for position in 0..round_count {
+      _ = list.describe(list.condition_at(through, position) else panic("there are more items"))
+    }
+  })
+
+  timed("an offer", () => {
+    if list.offer(list.options.on("o9"), ["o0", "o9"]) != 1 << 14 { panic("the count is wrong") }
+  })
+
+  timed("retiring an option", () => list.retire_option("o3", :keep_off))
+  timed("adding an option", () => list.add_option("new"))
+  for names_on in ["", "o0 o9 new"] {
+    through = list.options.configuration(names_on.words().list())
+    if list.edition(through) != basic { panic("the changes of range went wrong") }
+  }
+}
+
 fn main() {
   names = List.filled_by(16, n => "o{n}")
   options = Options.new(names)
@@ -66,4 +89,6 @@ fn main() {
   timed("writing and reading the longest condition", () => {
     if options.condition("{parity}") != parity { panic("it didn't read back") }
   })
+
+  change_the_range(edit list)
 }

@@ -42,6 +42,27 @@ test "items with equivalent conditions share one copy in memory" {
   }) == item_count
 }
 
+type Change = withdraw | offer | add_option | retire_option
+
+// A change needs a few MB while it runs, and a copy for each of these items would take 12 or more.
+test "items still share one copy of their condition after a change of range" {
+  change = each(Change.all)
+  expect tasks.isolated(limits: tasks.Limits { memory: 8 << 20 }, () => {
+    var list = empty_list()
+    if change is :add_option { list.retire_option("o15", :keep_off) }
+    if change is :offer { list.withdraw(list.options.on("o1")) }
+    for _ in 0..3000 { add_item(edit list, :append) }
+    match change {
+      :withdraw => list.withdraw(list.options.on("o1"))
+      :offer => _ = list.offer(list.options.always(), ["o1"])
+      :add_option => list.add_option("o15")
+      :retire_option => list.retire_option("o1", :keep_on)
+    }
+
+    list.condition_count()
+  }) == 1
+}
+
 // Without this, the test above would go on passing if the limit no longer noticed copies.
 test "as many different conditions don't fit in that memory" {
   sim.allow_panics(1)
