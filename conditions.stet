@@ -23,6 +23,7 @@ OptionError is Shown {
 // The names of a list's options. Two Options are the same if they have the same names in the same
 // order, and a configuration or a condition may only be used with the options that it came from.
 pub type Options { pub readonly names: Frozen<List<Text>> } where names.size <= max_options
+  claim every name in @names { is_valid_name(name) }
   // A name picks just one option.
   claim every at in 0..@names.size {
     every earlier in 0..at { @names[earlier] != @names[at] }

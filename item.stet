@@ -152,7 +152,18 @@ pub fn Item.carried_over(take self, edit carrier: Carrier, edit pool: Pool) -> I
   claim is_recounted(old pool, pool, [], result.versions)
 
   var kept = List<Version<T>>()
-  for version in take @versions {
+  for at, version in take @versions {
+    invariant carrier.origins == old carrier.origins
+    invariant every edition: Size {
+      identical(
+        values_of(kept, edition),
+        copied_values((old @versions)[..at], carrier.origins, edition),
+      )
+    }
+
+    invariant every other in kept { not other.editions.is_empty() }
+    invariant is_recounted(old pool, pool, [], kept)
+
     editions = carrier.carry(version.editions)
     if not editions.is_empty() {
       kept.push(Version { editions: pool.acquire(editions), value: version.value })

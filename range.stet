@@ -69,22 +69,42 @@ pub fn VariantList.offer(edit self, condition: Condition, names: [Str]) -> Size 
   claim succeeds == every name in names { @options.has_name(name) }
   claim @options == old @options and if fails { identical(self, old self) }
   claim if succeeds {
-    switched = @options.configuration(names).number
-    editions = range_list(0, @options.configuration_count())
-    result == editions.count(edition => (old self).would_offer(condition, switched, edition))
-      and editions.all(edition => {
-        @offers(edition)
-          == ((old self).offers(edition) or (old self).would_offer(condition, switched, edition))
-      })
-      and @is_copied_from(old self, edition => {
-        if (old self).offers(edition) { edition } else { edition ^ switched }
-      })
+    result == (old self).new_below(
+      condition,
+      @options.configuration(names),
+      @options.configuration_count(),
+    )
   }
 
-  switched = @options.configuration(names).number
+  claim if succeeds {
+    every edition: Size {
+      @offers(edition)
+        == ((old self).offers(edition)
+          or (old self).would_offer(condition, @options.configuration(names), edition))
+    }
+  }
+
+  claim if succeeds {
+    @is_copied_from(old self, edition => {
+      if (old self).offers(edition) {
+        edition
+      } else {
+        model_of(edition, @options.configuration(names))
+      }
+    })
+  }
+
+  switched = @options.configuration(names)
   var origins = List<Size?>(), offered_count = 0
   for edition in 0..@options.configuration_count() {
-    model = Size(edition ^ switched)
+    invariant origins.size == edition and every done in 0..edition {
+      origins[done]
+        == if @would_offer(condition, switched, done) { model_of(done, switched) } else { done }
+    }
+
+    invariant offered_count == @new_below(condition, switched, edition)
+
+    model = model_of(edition, switched)
     if condition.editions.has(edition) and @withdrawn.has(edition) and not @withdrawn.has(model) {
       origins.push(model)
       offered_count += 1
@@ -95,6 +115,19 @@ pub fn VariantList.offer(edit self, condition: Condition, names: [Str]) -> Size 
 
   @change_range(@options, origins)
   offered_count
+}
+
+// Returns the edition that differs from this one in just the options that are on in `switched`.
+fn model_of(edition: Size, switched: Configuration) -> Size {
+  claim every bit in 0..16 {
+    (is_on_in(result, bit) != is_on_in(edition, bit)) == is_on_in(switched.number, bit)
+  }
+
+  claim if edition < switched.options.configuration_count() {
+    result < switched.options.configuration_count()
+  }
+
+  edition ^ switched.number
 }
 
 // Adds an option after the others. Each offered edition becomes two, with the option off and on.
@@ -153,6 +186,14 @@ pub fn VariantList.retire_option(edit self, name: Str, retirement: Retirement)
     some(with_setting(edition, bit, retirement is :keep_on))
   })
 
+  prove every edition: Size {
+    if @offers(edition) and is_on_in(edition, bit) == is_on {
+      origin_of(origins, without_setting(edition, bit)) == edition
+    }
+  } by {
+    putting_a_setting_back(edition, bit, @options.names.size)
+  }
+
   if @range().editions.copies(origins).is_empty() { fail NoEditionLeft {} }
   @change_range(options, origins)
 }
@@ -172,11 +213,37 @@ fn with_setting(edition: Size, bit: Size, is_on: Bool) -> Size {
 // isn't offered, isn't offered either.
 fn VariantList.change_range(edit self, take options: Options, origins: [Size?]) {
   require origins.size == options.configuration_count()
+  proved require any edition: Size {
+    origin_of(origins, edition) is some(origin) and @offers(origin)
+  }
+
+  claim @options == old options
+  claim every edition: Size {
+    @offers(edition) == (origin_of(origins, edition) is some(origin) and (old self).offers(origin))
+  }
+
+  claim are_copies(old @items, @items, origins)
 
   var carrier = Carrier.new(copy origins), items = List<Item<T>>(), pool = Pool.new()
   range = carrier.carry(@range().editions)
-  for item in take @items.take() {
+  for at, item in take @items.take() {
+    invariant carrier.origins == origins
+    invariant are_copies((old @items)[..at], items, origins)
+    invariant every kept in items { kept.versions.size > 0 }
+    invariant every kept in items {
+      every edition: Size {
+        if kept.is_in(edition) { range.has(edition) }
+      }
+    }
+
+    invariant every set: Frozen<EditionSet> {
+      pool.uses_of(set) == items.sum(kept => kept.uses_of(set))
+    }
+
+    invariant every edition: Size { pool.uses_in(edition) == shown(items, edition).size }
+
     carried = item.carried_over(edit carrier, edit pool)
+    proof copying_one_more(old @items, at, items, carried, origins)
     if not carried.versions.is_empty() { items.push(carried) }
   }
 
@@ -207,14 +274,23 @@ pub spec fn VariantList.picks(self, condition: Condition, edition: Size) -> Bool
   @offers(edition) and condition.editions.has(edition)
 }
 
-// `switched` has a bit for each option in which an edition differs from its model.
 pub spec fn VariantList.would_offer(
   self,
   condition: Condition,
-  switched: Size,
+  switched: Configuration,
   edition: Size,
 ) -> Bool {
-  condition.editions.has(edition) and not @offers(edition) and @offers(edition ^ switched)
+  condition.editions.has(edition) and not @offers(edition) and @offers(model_of(edition, switched))
+}
+
+// How many of the editions whose numbers are below `end` an offer would add.
+pub spec fn VariantList.new_below(
+  self,
+  condition: Condition,
+  switched: Configuration,
+  end: Size,
+) -> Int {
+  range_list(0, end).count(edition => @would_offer(condition, switched, edition))
 }
 
 pub spec fn VariantList.has_range_of(self, other: VariantList<T>) -> Bool {
@@ -242,4 +318,18 @@ spec fn overlap<T: Owned>(items: [Item<T>], one: Size, other: Size) -> [(Bool, B
   items.flat_map(item => {
     if item.is_in(one) or item.is_in(other) { [(item.is_in(one), item.is_in(other))] } else { [] }
   })
+}
+
+spec fn are_copies<T: Owned>(before: [Item<T>], after: [Item<T>], origins: [Size?]) -> Bool {
+  (every edition: Size {
+    identical(
+      shown(after, edition),
+      if origin_of(origins, edition) is some(origin) { shown(before, origin) } else { [] },
+    )
+  })
+    and every one: Size, other: Size {
+      if origin_of(origins, one) is some(first) and origin_of(origins, other) is some(second) {
+        overlap(after, one, other) == overlap(before, first, second)
+      }
+    }
 }

@@ -3,12 +3,12 @@
 
 pub module
 
-part range, proofs/variants
+part range, proofs/range, proofs/variants
 
 import scan
 import ./carrier { Carrier }
 import ./conditions { is_on_in }
-import ./edition_set { EditionSet }
+import ./edition_set { EditionSet, origin_of }
 import ./item { Item, showing_a_version, some_edition_has, values_of }
 import ./pool { Pool }
 
@@ -171,7 +171,7 @@ pub fn VariantList.shortest(self) -> EditionSize {
     if @offers(earlier) { result.size < @values(earlier).size }
   }
 
-  @best_edition((size, best) => size < best)
+  @best_edition(sign: 1)
 }
 
 // Returns the offered edition with the most items. In a tie, it's the first in
@@ -184,15 +184,35 @@ pub fn VariantList.longest(self) -> EditionSize {
     if @offers(earlier) { result.size > @values(earlier).size }
   }
 
-  @best_edition((size, best) => size > best)
+  @best_edition(sign: -1)
 }
 
-fn VariantList.best_edition(self, beats: pure fn(Int, Int) -> Bool) -> EditionSize {
+// Returns the first of the offered editions for which `sign` times its size is least.
+fn VariantList.best_edition(self, sign: Int) -> EditionSize {
+  require sign == 1 or sign == -1
+  claim result.configuration.options == @options and @offers(result.configuration.number)
+  claim result.size == @values(result.configuration.number).size
+  claim every edition in 0..@options.configuration_count() {
+    if @offers(edition) { sign * result.size <= sign * @values(edition).size }
+  }
+
+  claim every earlier in 0..result.configuration.number {
+    if @offers(earlier) { sign * result.size < sign * @values(earlier).size }
+  }
+
   sizes = @pool.counts(@options.configuration_count())
   var best: Size? = none
   for edition, size in sizes {
+    invariant if best is some(number) {
+      number < edition and not @withdrawn.has(number) and every seen in 0..edition {
+        @withdrawn.has(seen)
+          or sign * sizes[number] < sign * sizes[seen]
+          or (sizes[number] == sizes[seen] and number <= seen)
+      }
+    }
+
     if @withdrawn.has(edition) { continue }
-    if best is some(number) and not beats(size, sizes[number]) { continue }
+    if best is some(number) and sign * sizes[number] <= sign * size { continue }
     best = edition
   }
 

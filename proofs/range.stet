@@ -1,0 +1,33 @@
+// What a change of range does to each edition.
+
+part of variants
+
+proof fn copying_one_more<T: Owned>(
+  before: [Item<T>],
+  at: Size,
+  after: [Item<T>],
+  carried: Item<T>,
+  origins: [Size?],
+) {
+  require at < before.size, are_copies(before[..at], after, origins)
+  require every edition: Size {
+    identical(
+      carried.shown_in(edition),
+      if origin_of(origins, edition) is some(origin) { before[at].shown_in(origin) } else { [] },
+    )
+  }
+
+  claim are_copies(before[..at + 1], after + [carried], origins)
+  claim if carried.versions.size == 0 { are_copies(before[..at + 1], after, origins) }
+}
+
+// So retiring an option loses no edition that has the setting which is kept.
+proof fn putting_a_setting_back(edition: Size, bit: Size, option_count: Size) {
+  require bit < option_count <= 16, edition < 1 << option_count
+  claim 0 <= without_setting(edition, bit) < 1 << (option_count - 1) by bits
+  claim with_setting(without_setting(edition, bit), bit, is_on_in(edition, bit)) == edition by bits
+}
+
+spec fn without_setting(edition: Size, bit: Size) -> Int {
+  if bit < 16 { (edition >> (bit + 1) << bit) | (edition & ((1 << bit) - 1)) } else { edition }
+}
