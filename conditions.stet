@@ -23,7 +23,6 @@ OptionError is Shown {
 // The names of a list's options. Two Options are the same if they have the same names in the same
 // order, and a configuration or a condition may only be used with the options that it came from.
 pub type Options { pub readonly names: Frozen<List<Text>> } where names.size <= max_options
-  claim every name in @names { is_valid_name(name) }
   // A name picks just one option.
   claim every at in 0..@names.size {
     every earlier in 0..at { @names[earlier] != @names[at] }
@@ -61,13 +60,15 @@ pub fn Options.new(names: [Str]) -> Options fails OptionError {
   Options { names: Frozen.of(names.map(name => copy name)) }
 }
 
-// Returns these options with one more at the end.
+// Returns these options with one more at the end, or refuses it as `new` would.
 internal fn Options.with_name(self, name: Str) -> Options fails OptionError {
   claim succeeds == @has_room_for(name)
   claim if succeeds { result.names.value == @names.value + [copy name] }
 
-  names = @names.value + [copy name]
-  Options.new(names)
+  if @names.size == max_options { fail :too_many(@names.size + 1) }
+  if not is_valid_name(name) { fail :bad_name(name) }
+  if @names.has(name) { fail :repeated(name) }
+  Options { names: Frozen.of(@names.value + [copy name]) }
 }
 
 // Returns these options without the one that has this place among the names.

@@ -171,7 +171,7 @@ pub fn VariantList.shortest(self) -> EditionSize {
     if @offers(earlier) { result.size < @values(earlier).size }
   }
 
-  @best_edition(sign: 1)
+  @best_edition(:fewest)
 }
 
 // Returns the offered edition with the most items. In a tie, it's the first in
@@ -184,35 +184,32 @@ pub fn VariantList.longest(self) -> EditionSize {
     if @offers(earlier) { result.size > @values(earlier).size }
   }
 
-  @best_edition(sign: -1)
+  @best_edition(:most)
 }
 
-// Returns the first of the offered editions for which `sign` times its size is least.
-fn VariantList.best_edition(self, sign: Int) -> EditionSize {
-  require sign == 1 or sign == -1
-  claim result.configuration.options == @options and @offers(result.configuration.number)
-  claim result.size == @values(result.configuration.number).size
-  claim every edition in 0..@options.configuration_count() {
-    if @offers(edition) { sign * result.size <= sign * @values(edition).size }
-  }
+type Goal = fewest | most
 
-  claim every earlier in 0..result.configuration.number {
-    if @offers(earlier) { sign * result.size < sign * @values(earlier).size }
-  }
+fn Goal.prefers(self, size: Int, other: Int) -> Bool {
+  if self is :fewest { size < other } else { size > other }
+}
 
+fn VariantList.best_edition(self, goal: Goal) -> EditionSize {
   sizes = @pool.counts(@options.configuration_count())
   var best: Size? = none
   for edition, size in sizes {
+    invariant if best is some(number) { number < edition and not @withdrawn.has(number) }
+    invariant every seen in 0..edition {
+      @withdrawn.has(seen) or best is some(number) and not goal.prefers(sizes[seen], sizes[number])
+    }
+
     invariant if best is some(number) {
-      number < edition and not @withdrawn.has(number) and every seen in 0..edition {
-        @withdrawn.has(seen)
-          or sign * sizes[number] < sign * sizes[seen]
-          or (sizes[number] == sizes[seen] and number <= seen)
+      every seen in 0..number {
+        @withdrawn.has(seen) or goal.prefers(sizes[number], sizes[seen])
       }
     }
 
     if @withdrawn.has(edition) { continue }
-    if best is some(number) and sign * sizes[number] <= sign * size { continue }
+    if best is some(number) and not goal.prefers(size, sizes[number]) { continue }
     best = edition
   }
 
