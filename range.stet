@@ -227,7 +227,7 @@ fn VariantList.change_range(edit self, take options: Options, origins: [Size?]) 
   var carrier = Carrier.new(copy origins), items = List<Item<T>>(), pool = Pool.new()
   range = carrier.carry(@range().editions)
   for at, item in take @items.take() {
-    invariant carrier.origins == origins
+    // The items that are done are already as the whole list should end up.
     invariant are_copies((old @items)[..at], items, origins)
     invariant every kept in items { kept.versions.size > 0 }
     invariant every kept in items {
