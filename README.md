@@ -31,7 +31,7 @@ Below, `through` and `other` are configurations, and positions count from 0 in t
 
 | Call | What it does |
 |-|-|
-| `append(value, condition)` | Adds an item at the end of each edition that meets the condition. |
+| `append(value, condition)` | Adds an item at the end of each offered edition that meets the condition. |
 | `insert(through, position, value, scope)` | Adds an item. In every edition in scope, it goes directly before the item at `position`, or where that would be. At the end, it goes last in each. |
 | `remove(through, position, scope)` | Takes the item out of the editions in scope. |
 | `replace(through, position, value, scope)` | Gives the item a new value in the editions in scope that have it. It stays one item. |
@@ -39,36 +39,72 @@ Below, `through` and `other` are configurations, and positions count from 0 in t
 | `edition(through)`, `size(through)`, `get(through, position)` | Read one edition. |
 | `translate(through, position, other)` | Finds the item in another edition: `:at(n)`, or `:missing(n)` with where it would be. |
 | `translate_gap(through, position, other)` | The same for a cursor between items, or at the end. |
-| `shortest()`, `longest()` | Return a configuration and its size. A tie goes to the first in `options.configurations()`. |
-| `condition_at(through, position)`, `entries()` | Show the conditions as they now stand. |
+| `shortest()`, `longest()` | Return an offered configuration and its size. A tie goes to the first in `options.configurations()`. |
+| `condition_at(through, position)`, `entries()` | Show the conditions as they now stand, which only offered editions meet. |
 | `item_count()`, `condition_count()` | Count what's stored. |
 
 A bad position fails with `OutOfRange`, except that `get` and `condition_at` return none.
 
-`options.condition` reads names, `not`, `and`, `or`, `always`, `never` and parentheses. You can also build a condition with `options.on(name)`, `configuration.exactly()`, `negated()`, `and_also` and `or_else`, and test one by `configuration.meets(condition)`. Equivalent conditions are `==`, and print as the same text, which reads back. A list's options are fixed when it's made, and giving it a configuration or a condition of other options is a panic.
+`options.condition` reads names, `not`, `and`, `or`, `always`, `never` and parentheses. You can also build a condition with `options.on(name)`, `configuration.exactly()`, `negated()`, `and_also` and `or_else`, and test one by `configuration.meets(condition)`. Equivalent conditions are `==`, and print as the same text, which reads back. Giving a list a configuration or a condition of other options is a panic.
 
 A call that takes a position scans the items before it, so read a whole edition by `edition`, and not by `get` in a loop. With 16 options, 200,000 items and 3,800 different conditions, an edit takes about 1.5 ms, `shortest` half a second, and the list 55 MB. A move that isn't `:everywhere` also checks each item that it passes, which can take 0.1 s for all 200,000. One item can have a value of its own in all 65,536 editions. Setting each then takes about 0.25 ms, but `condition_at` or `move` reads them all, in 50 ms.
+
+## The range
+A list's range is the editions that it offers, which at first is all of them.
+
+```stet
+var manual = VariantList<Text>.new(Options.new(["eu", "us"]))
+manual.append("FCC notice", manual.options.condition("not eu"))
+manual.withdraw(manual.options.condition("eu and us or not (eu or us)"))
+Console.print(manual.describe(manual.entries()[0].condition))  // us
+
+// Canada starts as a copy of the US.
+manual.add_option("ca")
+manual.withdraw(manual.options.on("ca"))
+count = manual.offer(manual.options.condition("ca and not us"), ["us", "ca"])
+Console.print("{count}: {manual.describe(manual.entries()[0].condition)}")  // 1: us or ca
+```
+
+| Call | What it does |
+|-|-|
+| `range()` | Returns the condition that just the offered editions meet. |
+| `withdraw(condition)` | Stops offering the editions that meet it, and forgets what only they had. It fails with `NoEditionLeft` if that's all of them. |
+| `offer(condition, names)` | Offers each edition that meets the condition, isn't offered and has an offered model, as a copy of that model, and returns how many. An edition's model differs from it in just the named options. |
+| `add_option(name)` | Adds an option after the others. Each offered edition becomes two, with the same items. |
+| `retire_option(name, :keep_on)`, or `:keep_off` | Takes the option away, along with the editions that have its other setting. It fails with `NoEditionLeft` if no offered edition would stay. |
+| `describe(condition)` | Returns a text that picks the same offered editions: `always`, `never`, or an `or` of `and`s with no needless word, and no `not` that naming options which are on could replace. It may not be the shortest. |
+
+A bad, repeated, unknown or seventeenth name fails with `OptionError`. After `add_option` or `retire_option`, make configurations and conditions again from `list.options`, since the earlier ones are of other options.
+
+An edition that isn't offered reads and translates as an empty list. An edit through it fails with `NotOffered`, whatever its position, and no append or scope reaches it.
+
+With 16 options, 200,000 items and 3,800 conditions, a change of range takes 1 to 2 s. That grows with the number of values and of conditions, and one item with 65,536 values takes 7 s. With 16 options, `describe` takes about 2 ms for an ordinary condition, and 3 s for the longest.
 
 ## What's proved
 - A configuration has just the options that you named, and `options.on(name)` is met just where that option is on. Both refuse an unknown name, and no two options have the same one. `always`, `exactly`, `negated`, `and_also`, `or_else` and `can_be_met` mean what they say.
 - No edit changes an edition outside its scope, and one that's refused changes nothing.
-- The edition that you edit through changes just as an ordinary list would. Every edit changes the other editions in scope as the table says, at the translated position.
-- A position is refused exactly when it's out of range, and `OutOfRange` gives that position and the edition's size.
-- Otherwise a move is refused exactly when putting the item just past its target would reorder an edition that's out of scope, and `OrderConflict` names such an edition.
+- The edition that you edit through changes just as an ordinary list would. Every edit changes the other offered editions in scope as the table says, at the translated position.
+- An edit fails with `NotOffered` exactly when its edition isn't offered, and that names the edition. Otherwise a position is refused exactly when it's out of range, and `OutOfRange` gives that position and the edition's size.
+- Otherwise a move is refused exactly when putting the item just past its target would reorder an offered edition that's out of scope, and `OrderConflict` names such an edition.
 - `edition`, `size`, `get`, `condition_at`, `entries` and `item_count` agree with each other and with those edits.
 - No edit splits an item in two or merges two, and `translate` finds the same item or rightly says that it's missing. Two items are in the same order in any two editions that have both (laws.stet).
-- Every stored item, and each of its values, is in at least one edition.
-- Equivalent conditions have one form. The list's table of conditions has one entry for each that's in use, and no others, and `condition_count` counts those.
-- `shortest` and `longest` give an edition's true size, no edition is shorter or longer, and a tie goes to the first.
+- Some edition is always offered, `range` says which, and no edit changes that. Every stored item, and each of its values, is in at least one offered edition, and in none that isn't.
+- Equivalent conditions have one form, and so do stored ones that pick the same offered editions. The list's table of conditions has one entry for each that's in use, and no others, and `condition_count` counts those.
+- `shortest` and `longest` give an offered edition and its true size, no offered edition is shorter or longer, and a tie goes to the first.
+- Each change of range leaves just the options and the offered editions that its table says, and `offer` counts the new ones rightly. A change is refused exactly when the table or the rule for names says so, and then it changes nothing.
+- After a change of range, each offered edition has the values of the one that it was or came from, and any two share and interleave their items as those did.
 
 The proofs are checked for lists of Int, and all but the laws for lists of Text too. They cover the calls that return or fail, so they don't rule out a panic, and they say nothing about time or memory. They start from a `Condition`, so if you write a scope as text, what that text means is only tested.
 
 ## What's checked at run time
 Every call that takes a configuration, a condition or a scope panics if that's of other options. tests/mixed_options.tests tries each such parameter.
 
+`describe` reads its own text back on every call, and panics unless that picks just the offered editions that the condition does.
+
 ## What's only tested
 - Reading and writing conditions. Random formulas over 16 options are compared with the proved operators, and read back from their text (tests/condition_text.tests).
-- That items with equivalent conditions share one copy in memory, by running `append`, `insert`, `remove` and `replace` under a memory limit (tests/memory.tests).
+- That `describe` finds such a text, with no needless word or `not`, and the same one for conditions that pick the same offered editions. Every range and condition over three options is tried, and random ones over up to seven (tests/description.tests).
+- That items with equivalent conditions share one copy in memory, by running `append`, `insert`, `remove`, `replace` and each change of range under a memory limit (tests/memory.tests).
 - That an edit of an item with many values is quick, and leaves alone those that it doesn't reach, so that copies of the list share them (tests/many_values.tests).
-- That a value has just one entry for all the editions that show it. A plain grid of items and editions checks that, and is a second check of the proved rules about lists (tests/model.tests).
+- That a value has just one entry for all the editions that show it. A plain grid of items and editions checks that, and is a second check of the proved rules about lists and their ranges (tests/model.tests).
 - By examples: which words can be names, which spaces separate them, which `OptionError` a name gets, `names_on`, and the messages.
