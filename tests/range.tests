@@ -259,6 +259,18 @@ test "retiring an unknown option, or keeping a setting that isn't offered, chang
   expect_unchanged(list, before)
 }
 
+unique type Voucher { code: Int }
+
+test "the range can change even if the values can't be copied" {
+  var list = VariantList<Voucher>.new(Options.new(["pro"]))
+  list.append(Voucher { code: 7 }, list.options.on("pro"))
+  list.add_option("ca")
+  list.withdraw(list.options.on("ca"))
+  expect list.offer(list.options.always(), ["ca"]) == 2
+  list.retire_option("pro", :keep_on)
+  expect list.get(list.options.configuration(["ca"]), 0)?.code == 7
+}
+
 test "a refusal says what was wrong" {
   expect "{NotOffered { edition: at(manual(), "eu us") }}" == "the edition [eu, us] isn't offered"
   expect "{NoEditionLeft {}}" == "no edition would be left"
