@@ -94,7 +94,7 @@ With 16 options, 200,000 items and 3,800 conditions, a change of range takes 1 t
 - Each change of range leaves just the options and the offered editions that its table says, and `offer` counts the new ones rightly. A change is refused exactly when the table or the rule for names says so, and then it changes nothing.
 - After a change of range, each offered edition has the values of the one that it was or came from, and any two share and interleave their items as those did.
 
-The proofs are checked for lists of Int, and all but the laws for lists of Text too. They cover the calls that return or fail, so they don't rule out a panic, and they say nothing about time or memory. They start from a `Condition`, so if you write a scope as text, what that text means is only tested.
+The proofs are checked for lists of Int, and those of the calls that the demo makes for lists of Text too. They cover the calls that return or fail, so they don't rule out a panic, and they say nothing about time or memory. They start from a `Condition`, so if you write a scope as text, what that text means is only tested.
 
 ## What's checked at run time
 Every call that takes a configuration, a condition or a scope panics if that's of other options. tests/mixed_options.tests tries each such parameter.
