@@ -141,6 +141,19 @@ pub fn Item.replace_in(edit self, editions: Frozen<EditionSet>, take value: T, e
   @versions.push(Version { editions: pool.acquire(Frozen.of(changed)), value })
 }
 
+// Puts the item in these editions, which lack it. They join the version that `source` shows.
+pub fn Item.extend_to(edit self, editions: EditionSet, source: Size, edit pool: Pool) {
+  proved require every set: Frozen<EditionSet> { pool.uses_of(set) >= @uses_of(set) }
+  proved require @is_in(source)
+  proved require every edition: Size { not (editions.has(edition) and @is_in(edition)) }
+
+  at = @versions.find_where(version => version.editions.has(source))
+    else panic("the source has the item")
+  widened = @versions[at].editions.union(editions)
+  pool.release(@versions[at].editions)
+  @versions[at].editions = pool.acquire(Frozen.of(widened))
+}
+
 // Returns the item as it is after a change of range, and counts it in the new pool. A version whose
 // editions have all gone is dropped.
 pub fn Item.carried_over(take self, edit carrier: Carrier, edit pool: Pool) -> Item<T> {
