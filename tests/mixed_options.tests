@@ -27,15 +27,18 @@ type Argument =
   | replace_scope
   | move_through
   | move_scope
+  | reuse_through
+  | reuse_source
+  | reuse_scope
   | withdraw
   | offer
   | describe
 
 // Makes a call on the options [pro, metric], with one argument from options that have these names.
-// It only mentions edition 0, which all options have, so no check of a range can refuse it.
+// That only mentions edition 0, which all options have, so no check of a range can refuse it.
 fn call_with(argument: Argument, names: [Str]) {
   options = Options.new(["pro", "metric"])
-  own = options.configuration([])
+  (own, pro) = (options.configuration([]), options.configuration(["pro"]))
   var list = VariantList<Int>.new(options)
   list.append(1, options.always())
 
@@ -63,6 +66,18 @@ fn call_with(argument: Argument, names: [Str]) {
     :replace_scope => list.replace(own, 0, 2, :here_and(condition))
     :move_through => list.move(foreign, 0, 0, :only_here)
     :move_scope => list.move(own, 0, 0, :here_and(condition))
+    :reuse_through => {
+      list.remove(own, 0, :only_here)
+      list.reuse(foreign, 0, pro, 0, :only_here)
+    }
+    :reuse_source => {
+      list.remove(pro, 0, :only_here)
+      list.reuse(pro, 0, foreign, 0, :only_here)
+    }
+    :reuse_scope => {
+      list.remove(own, 0, :only_here)
+      list.reuse(own, 0, pro, 0, :here_and(condition))
+    }
     :withdraw => list.withdraw(condition)
     :offer => _ = list.offer(condition, ["pro"])
     :describe => _ = list.describe(condition)
