@@ -1,8 +1,8 @@
 // Compares the package with a grid that has a row for each item and a column for each edition.
 import random
 import variants {
-  Condition, Configuration, NoEditionLeft, NotOffered, OptionError, Options, OrderConflict,
-  OutOfRange, Place, Retirement, Scope, VariantList,
+  AlreadyPresent, ReuseConflict, Condition, Configuration, NoEditionLeft, NotOffered, OptionError,
+  Options, OrderConflict, OutOfRange, Place, Retirement, Scope, VariantList,
 }
 
 // Each edit writes a value that no other has, so a row's first value also identifies it.
@@ -30,6 +30,19 @@ fn Grid.overwrite(edit self, row: Int, value: Int?, reach: [Bool]) {
   for edition, is_reached in reach {
     if is_reached and @rows[row].cells[edition] is not none { @rows[row].cells[edition] = value }
   }
+}
+
+// Returns the grid after a reuse, with the item's row moved to `place`.
+fn Grid.reused(self, row: Int, place: Int, source: Int, reach: [Bool]) -> Grid {
+  var grid = copy self
+  for edition, is_reached in reach {
+    if is_reached and @offered[edition] and @rows[row].cells[edition] is none {
+      grid.rows[row].cells[edition] = @rows[row].cells[source]
+    }
+  }
+
+  grid.rows.insert(place, grid.rows.remove(row))
+  grid
 }
 
 fn Grid.withdraw(edit self, picked: [Bool]) {
@@ -65,7 +78,7 @@ fn Grid.conditions(self) -> Set<List<Bool>> {
 
 // A pattern is a truth table, with a bit for each eighth of the editions.
 type Reach = only_here | here_and(u8) | everywhere
-type Action = append(u8) | insert | remove | replace | move(u8)
+type Action = append(u8) | insert | remove | replace | move(u8) | reuse(u8, u8)
 type Step { action: Action, edition: u8, position: u8, reach: Reach }
 type Steps = List<Step> where it.size <= 40
 
@@ -100,6 +113,58 @@ fn edit_through(
     :remove => list.remove(through, position, scope)
     :replace => list.replace(through, position, -1, scope)
     :move(target) => list.move(through, position, target, scope)
+    :reuse(_, source_position) => list.reuse(through, position, through, source_position, scope)
+  }
+}
+
+// Positions run from one before the start to one past the end.
+fn position_of(pick: u8, size: Size) -> Int { (Int(pick) + 1) % (size + 3) - 1 }
+
+// A reuse, with its editions given as the grid's columns.
+type Reuse { here: Int, position: Int, source: Int, source_position: Int, scope: Scope }
+
+fn Reuse.apply_to(self, edit list: VariantList<Int>) {
+  configurations = list.options.configurations()
+  list.reuse(configurations[@here], @position, configurations[@source], @source_position, @scope)
+}
+
+// Tries the row in every place, and expects a refusal only if none of them keeps the rules.
+fn reuse_in_both(edit list: VariantList<Int>, edit grid: Grid, reuse: Reuse, reach: [Bool]) {
+  Reuse { here, position, source, source_position, .. } = reuse
+  (ids, source_rows) = (grid.ids(here), grid.rows_in(source))
+  row = source_rows.get(source_position) else {
+    expect reuse.apply_to(edit list) fails OutOfRange {
+      position: source_position,
+      size: source_rows.size,
+    }
+
+    return
+  }
+
+  if not (0 <= position <= ids.size) {
+    expect reuse.apply_to(edit list) fails OutOfRange { position, size: ids.size }
+    return
+  }
+
+  id = grid.rows[row].id
+  if ids.find(id) is some(at) {
+    expect reuse.apply_to(edit list) fails AlreadyPresent { position: at }
+    return
+  }
+
+  holders = List.filled_by(reach.size, edition => edition).filter(at => grid.ids(at).has(id))
+  outcomes = List
+    .filled_by(grid.rows.size, place => place)
+    .sorted_by(place => (place - row).abs())
+    .map(place => grid.reused(row, place, source, reach))
+    .filter(after => after.ids(here).find(id) == position)
+  if outcomes.find_where(after => holders.all(at => after.ids(at) == grid.ids(at))) is some(best) {
+    reuse.apply_to(edit list)
+    grid = outcomes[best]
+  } else {
+    reordered = holders.filter(at => outcomes.all(after => after.ids(at) != grid.ids(at)))
+    expect reuse.apply_to(edit list) fails ReuseConflict { edition: named }
+      and reordered.has(column_of(named.options, named.names_on()))
   }
 }
 
@@ -121,9 +186,8 @@ fn take_step(edit list: VariantList<Int>, edit grid: Grid, step: Step, value: In
     :everywhere => true
   })
 
-  // Positions run from one before the start to one past the end.
   rows = grid.rows_in(here)
-  position = (Int(step.position) + 1) % (rows.size + 3) - 1
+  position = position_of(step.position, rows.size)
   size = rows.size
   if not grid.offered[here] and step.action is not :append(_) {
     expect edit_through(edit list, through, step.action, position, scope) fails NotOffered {
@@ -176,6 +240,12 @@ fn take_step(edit list: VariantList<Int>, edit grid: Grid, step: Step, value: In
       }
     } else {
       expect list.move(through, position, 0, scope) fails OutOfRange { .. }
+    }
+    :reuse(edition, pick) => {
+      source = Int(edition) % count
+      source_position = position_of(pick, grid.rows_in(source).size)
+      reuse = Reuse { here, position, source, source_position, scope }
+      reuse_in_both(edit list, edit grid, reuse, reach)
     }
   }
 
@@ -345,7 +415,15 @@ test "any steps and changes of range agree with the grid" (events: Events) {
 
 fn random_step(edit rng: random.Rng) -> Step {
   (pattern, pick) = (u8(rng.below(256)), u8(rng.below(256)))
-  actions: List<Action> = [:append(pick), :insert, :remove, :remove, :replace, :move(pick)]
+  actions: List<Action> = [
+    :append(pick),
+    :insert,
+    :remove,
+    :remove,
+    :replace,
+    :move(pick),
+    :reuse(pattern, pick),
+  ]
   reaches: List<Reach> = [:only_here, :here_and(pattern), :everywhere]
   Step {
     action: actions[rng.below(actions.size)],
@@ -381,4 +459,39 @@ fn random_event(edit rng: random.Rng) -> Event {
 test "a long run with changes of range agrees with the grid, with few options or many" {
   var rng = random.new(u64(each(0..3)))
   expect_agreement(all_names[..each(0, 1, 3, 7)], List.filled_by(150, _ => random_event(edit rng)))
+}
+
+// Among mixed steps, few reuses get as far as finding a place. So this tries all that do, on a list
+// whose items are each in few editions.
+test "every reuse on a short list agrees with the grid, with few options or many" {
+  var rng = random.new(u64(each(0..6)))
+  var list = VariantList<Int>.new(Options.new(all_names[..each(2, 3, 7)]))
+  count = list.options.configuration_count()
+  var grid = Grid { offered: List.filled(count, true) }
+  for value in 0..8 {
+    pattern = u8(rng.below(256) & rng.below(256))
+    take_step(
+      edit list,
+      edit grid,
+      Step { ..random_step(edit rng), action: :append(pattern) },
+      value,
+    )
+    take_step(edit list, edit grid, Step { ..random_step(edit rng), action: :replace }, 8 + value)
+  }
+
+  make_change(edit list, edit grid, :withdraw(u8(3 * rng.below(80))))
+  for _ in 0..4 {
+    (step, source) = (random_step(edit rng), u8(rng.below(count)))
+    here = Int(step.edition) % count
+    for position in 0..=grid.ids(here).size {
+      for source_position in 0..grid.ids(source).size {
+        var changed = copy list, expected = copy grid
+        action: Action = :reuse(source, u8(source_position))
+        take_step(edit changed, edit expected, Step { ..step, action, position: u8(position) }, 0)
+        expect_same(changed, expected)
+        expect_same_entries(changed, expected)
+        expect_same_positions(changed, expected, here, source)
+      }
+    }
+  }
 }
