@@ -26,6 +26,20 @@ fn edit_round(edit list: VariantList<Int>, edit rng: random.Rng, edit plain: Lis
   plain.insert(b, plain.remove(a))
 }
 
+// Times the slowest reuse and the slowest move, which each check all the other items for a
+// conflict. They find none, since the edition with every option on is still empty.
+fn pass_every_item(edit list: VariantList<Int>) {
+  (basic, full) = (list.options.configuration([]), list.options.configuration(list.options.names))
+  plain = list.edition(basic)
+  list.append(-3, full.exactly())
+  timed("a reuse past every item", () => list.reuse(basic, 0, full, 0, :everywhere))
+  if list.edition(basic) != [-3] + plain { panic("the reuse went wrong") }
+
+  scope: Scope = :here_and(full.exactly().negated())
+  timed("a move past every item", () => list.move(basic, 0, plain.size, scope))
+  list.remove(full, 0, :everywhere)
+}
+
 // Changes the range in each way. The basic edition is kept throughout.
 fn change_the_range(edit list: VariantList<Int>) {
   basic = list.edition(list.options.configuration([]))
@@ -59,6 +73,8 @@ fn main() {
       list.append(value, options.condition(text))
     }
   })
+
+  pass_every_item(edit list)
 
   basic = options.configuration([])
   var plain = list.edition(basic)

@@ -29,7 +29,7 @@ test "thousands of editions can each be given their own value, in a short time" 
   }) == List.filled_by(editions.size, value => value)
 }
 
-type Edit = insert | remove | replace | move
+type Edit = insert | remove | replace | move | reuse
 
 // A scope that has one edition, two that are far apart, or a quarter of them all.
 type Reach = one | two | quarter
@@ -49,6 +49,10 @@ fn make_edit(edit list: VariantList<Int>, kind: Edit, reach: Reach, through: Con
     :move => {
       list.insert(through, 1, -2, scope)
       list.move(through, 0, 1, scope)
+    }
+    :reuse => {
+      list.remove(through, 0, scope)
+      list.reuse(through, 0, list.options.configuration(["o1"]), 0, scope)
     }
   }
 }

@@ -8,7 +8,7 @@ const item_count = 300
 const memory_limit = 1 << 20
 
 // Each call that gives an item a condition.
-type Edit = append | insert | remove | replace
+type Edit = append | insert | remove | replace | reuse
 
 fn empty_list() -> VariantList<Int> {
   names = List.filled_by(16, n => "o{n}")
@@ -29,6 +29,10 @@ fn add_item(edit list: VariantList<Int>, kind: Edit) {
     :replace => {
       list.append(0, list.options.always())
       list.replace(basic, last, 1, :here_and(condition))
+    }
+    :reuse => {
+      list.append(0, condition)
+      list.reuse(basic, last, list.options.configuration(["o0"]), last, :only_here)
     }
   }
 }
