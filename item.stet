@@ -146,6 +146,15 @@ pub fn Item.extend_to(edit self, editions: EditionSet, source: Size, edit pool: 
   proved require every set: Frozen<EditionSet> { pool.uses_of(set) >= @uses_of(set) }
   proved require @is_in(source)
   proved require every edition: Size { not (editions.has(edition) and @is_in(edition)) }
+  claim every edition: Size {
+    identical(
+      @shown_in(edition),
+      (old self).shown_in(if editions.has(edition) { source } else { edition }),
+    )
+  }
+
+  claim @versions.size == old @versions.size
+  claim is_recounted(old pool, pool, old @versions, @versions)
 
   at = @versions.find_where(version => version.editions.has(source))
     else panic("the source has the item")

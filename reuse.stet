@@ -32,6 +32,79 @@ pub fn VariantList.reuse(
   scope: Scope,
 ) fails NotOffered | OutOfRange | AlreadyPresent | ReuseConflict {
   require through.options == @options, source.options == @options, scope.suits(@options)
+  spec before = (old self).values(through.number)
+  spec source_values = (old self).values(source.number)
+  spec has_source = 0 <= source_position < source_values.size
+  spec is_in_range = has_source and 0 <= position <= before.size
+  claim (fails NotOffered) == not (old self).offers(through.number)
+  claim if fails NotOffered { edition } { edition == through }
+  claim (fails OutOfRange) == (@offers(through.number) and not is_in_range)
+  claim if fails OutOfRange { position: refused, size } {
+    if has_source {
+      refused == position and size == before.size
+    } else {
+      refused == source_position and size == source_values.size
+    }
+  }
+
+  claim (fails AlreadyPresent)
+    == (is_in_range and (old self).is_shared(source, source_position, through.number))
+  claim if fails AlreadyPresent { position: there } {
+    there == (old self).landing(source, source_position, through.number)
+  }
+
+  spec slot = (old self).slot(source, source_position)
+  spec new_slot = (old self).nearest_slot(through, position, slot)
+  claim if fails ReuseConflict { edition } {
+    edition.options == @options
+      and @offers(edition.number)
+      and (old self).would_shift(slot, new_slot, edition.number)
+  }
+
+  claim if succeeds {
+    every edition: Size { not (old self).would_shift(slot, new_slot, edition) }
+  }
+
+  claim @has_range_of(old self) and if fails { identical(self, old self) }
+  claim every edition: Size {
+    if (old self).is_shared(source, source_position, edition)
+        or not scope.reaches(through, edition) {
+      identical(@values(edition), (old self).values(edition))
+    }
+  }
+
+  claim if succeeds {
+    identical(@values(through.number), inserted(before, position, source_values[source_position]))
+  }
+
+  claim if succeeds {
+    every edition: Size {
+      if scope.reaches(through, edition)
+          and @offers(edition)
+          and not (old self).is_shared(source, source_position, edition) {
+        identical(
+          @values(edition),
+          inserted(
+            (old self).values(edition),
+            (old self).position_at(slot, new_slot, edition),
+            source_values[source_position],
+          ),
+        )
+      }
+    }
+  }
+
+  claim @item_count() == (old self).item_count()
+  claim if succeeds {
+    every edition: Size {
+      @presence(edition) == inserted(
+        (old self).presence(edition).without(slot),
+        new_slot,
+        (old self).is_shared(source, source_position, edition)
+          or scope.reaches(through, edition) and @offers(edition),
+      )
+    }
+  }
 
   @check_offered(through)
   start = @item_index(source, source_position)
@@ -41,17 +114,42 @@ pub fn VariantList.reuse(
   }
 
   end = nearest_index(@items, start, gap, through.number)
+  proof finding_the_nearest_slot(self, through, position, start, gap, end)
   holders = @items[start].editions()
   for item in passed_by(@items, start, end) {
     if item.find_edition(holders) is some(number) {
+      proof passing_shifts(self, start, end, number)
       fail ReuseConflict { edition: @options.numbered(number) }
     }
   }
 
+  prove every edition: Size { not @would_shift(start, end, edition) } by {
+    passing_shifts(self, start, end, edition)
+  }
+
+  proof splitting_at_an_item(@items, start)
   gainers = @offered_among(scope.editions(through)).difference(holders)
   var item = @items.remove(start)
   item.extend_to(gainers, source.number, edit @pool)
+  proof inserting_an_item(@items, end, item)
+  spec extended = item
   @items.insert(end, item)
+  prove every edition: Size {
+    identical(
+      @values(edition),
+      if gainers.has(edition) {
+        inserted(
+          (old self).values(edition),
+          (old self).position_at(start, end, edition),
+          source_values[source_position],
+        )
+      } else {
+        (old self).values(edition)
+      },
+    )
+  } by {
+    reusing_seen(old self, @items, start, end, extended, edition)
+  }
 }
 
 // Returns the nearest index that the item at `start` can move to, so that an edition which lacks it
@@ -62,4 +160,35 @@ fn nearest_index<T: Owned>(items: [Item<T>], start: Size, gap: Size, edition: Si
   if gap <= start { return gap }
   last_to_pass = items[start..gap].find_last_where(item => item.is_in(edition)) else return start
   start + last_to_pass
+}
+
+// The slot between the neighbours of a position that's nearest to `slot`, for the item that's
+// there.
+pub spec fn VariantList.nearest_slot(
+  self,
+  through: Configuration,
+  position: Int,
+  slot: Size,
+) -> Size {
+  if position > 0 and slot < @slot(through, position - 1) {
+    @slot(through, position - 1)
+  } else {
+    min(slot, @slot(through, position))
+  }
+}
+
+// How many of an edition's other items would come before the one in `slot`, if it had `new_slot`.
+pub spec fn VariantList.position_at(self, slot: Size, new_slot: Size, edition: Size) -> Int {
+  if slot < @items.size and new_slot < @items.size {
+    shown(@items.without(slot)[..new_slot], edition).size
+  } else {
+    0
+  }
+}
+
+// Whether an edition has the item in `slot`, and would have it at another position in `new_slot`.
+pub spec fn VariantList.would_shift(self, slot: Size, new_slot: Size, edition: Size) -> Bool {
+  slot < @items.size
+    and @items[slot].is_in(edition)
+    and @position_at(slot, new_slot, edition) != shown(@items[..slot], edition).size
 }

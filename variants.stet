@@ -3,7 +3,7 @@
 
 pub module
 
-part range, reuse, proofs/range, proofs/variants
+part range, reuse, proofs/range, proofs/reuse, proofs/variants
 
 import scan
 import ./carrier { Carrier }
