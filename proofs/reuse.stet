@@ -63,8 +63,6 @@ proof fn passing_shifts<T: Owned>(list: VariantList<T>, start: Size, end: Size, 
   showing_nothing(passed, edition)
   if start < end {
     prove identical(items.without(start)[..end], items[..start] + passed)
-  } else {
-    prove identical(items[..start], items.without(start)[..end] + passed)
   }
 }
 
@@ -97,5 +95,4 @@ proof fn reusing_seen<T: Owned>(
   }
 
   splitting_at_an_item(list.items, start)
-  inserting_an_item(list.items.without(start), end, item)
 }
