@@ -27,7 +27,7 @@ fn main() {
 demo/main.stet is a longer example.
 
 ## The calls
-Below, `through` and `other` are configurations, and positions count from 0 in the edition that `through` picks. A scope is `:only_here`, `:here_and(condition)` or `:everywhere`.
+Below, `through`, `other` and `source` are configurations, and positions count from 0 in the edition that `through` picks, except for `source_position`. A scope is `:only_here`, `:here_and(condition)` or `:everywhere`.
 
 | Call | What it does |
 |-|-|
@@ -36,6 +36,7 @@ Below, `through` and `other` are configurations, and positions count from 0 in t
 | `remove(through, position, scope)` | Takes the item out of the editions in scope. |
 | `replace(through, position, value, scope)` | Gives the item a new value in the editions in scope that have it. It stays one item. |
 | `move(through, position, target, scope)` | Moves the item just past the one at `target`. It fails with `OrderConflict` if that would reorder an edition that's out of scope, even by passing an item that's hidden in this one. |
+| `reuse(through, position, source, source_position, scope)` | Gives the editions in scope that lack it the item at `source_position` of `source`, with the value that it has there. It stays one item. See below. |
 | `edition(through)`, `size(through)`, `get(through, position)` | Read one edition. |
 | `translate(through, position, other)` | Finds the item in another edition: `:at(n)`, or `:missing(n)` with where it would be. |
 | `translate_gap(through, position, other)` | The same for a cursor between items, or at the end. |
@@ -48,6 +49,27 @@ A bad position fails with `OutOfRange`, except that `get` and `condition_at` ret
 `options.condition` reads names, `not`, `and`, `or`, `always`, `never` and parentheses. You can also build a condition with `options.on(name)`, `configuration.exactly()`, `negated()`, `and_also` and `or_else`, and test one by `configuration.meets(condition)`. Equivalent conditions are `==`, and print as the same text, which reads back. Giving a list a configuration or a condition of other options is a panic.
 
 A call that takes a position scans the items before it, so read a whole edition by `edition`, and not by `get` in a loop. With 16 options, 200,000 items and 3,800 different conditions, an edit takes about 1.5 ms, `shortest` half a second, and the list 55 MB. A move that isn't `:everywhere` also checks each item that it passes, which can take 0.1 s for all 200,000. One item can have a value of its own in all 65,536 editions. Setting each then takes about 0.25 ms, but `condition_at` or `move` reads them all, in 50 ms.
+
+## Reusing an item
+Inserting a step that another edition already has makes a second item. `reuse` brings in the same one, so translations and later edits find it.
+
+```stet
+manual.remove(uk, 1, :only_here)
+manual.reuse(uk, 1, eu, 2, :only_here)  // Position 2 of [eu] is now also position 1 of [uk].
+```
+
+The item goes between the two neighbours of `position`, which may be the end, or where those would be. If other editions' items lie between them, it goes as near as it can to its present place in `entries()`, where the other items keep their order. Editions that already have it read as before, in scope or not.
+
+A reuse is refused, and changes nothing, for the first of these that applies:
+
+| Failure | When |
+|-|-|
+| `NotOffered` | `through` isn't offered. |
+| `OutOfRange` | `source_position` is out of range, or else `position` is. A source that isn't offered is empty. |
+| `AlreadyPresent` | The edition already has the item. The failure gives its position there. |
+| `ReuseConflict` | To get there, the item would pass another that shares an edition with it, even one that's hidden in this edition. The failure names that edition, and a wider scope doesn't help. Choose another position, or move the item first. |
+
+Whatever its scope, a reuse checks each item that it passes, so it takes as long as a move that isn't `:everywhere`. With 16 options and 200,000 items, that's a few ms if it passes few, and under 0.2 s if it passes them all.
 
 ## The range
 A list's range is the editions that it offers, which at first is all of them.
@@ -83,9 +105,11 @@ With 16 options, 200,000 items and 3,800 conditions, a change of range takes 1 t
 ## What's proved
 - A configuration has just the options that you named, and `options.on(name)` is met just where that option is on. Both refuse an unknown name, and no two options have the same one. `always`, `exactly`, `negated`, `and_also`, `or_else` and `can_be_met` mean what they say.
 - No edit changes an edition outside its scope, and one that's refused changes nothing.
-- The edition that you edit through changes just as an ordinary list would. Every edit changes the other offered editions in scope as the table says, at the translated position.
+- The edition that you edit through changes just as an ordinary list would. Every edit changes the other offered editions in scope as the table says, and all but a reuse do so at the translated position.
 - An edit fails with `NotOffered` exactly when its edition isn't offered, and that names the edition. Otherwise a position is refused exactly when it's out of range, and `OutOfRange` gives that position and the edition's size.
 - Otherwise a move is refused exactly when putting the item just past its target would reorder an offered edition that's out of scope, and `OrderConflict` names such an edition.
+- A reuse changes no edition that already has the item, and not the number of items. The editions that gain it have that same item, with the source's value, in the place between the two neighbours that's nearest to where it was. The other items keep their order.
+- A reuse checks the source's position before its own. If both are in range, it fails with `AlreadyPresent` exactly when the edition has the item, and that gives its position. Otherwise it's refused exactly when that nearest place would reorder an edition that has the item, and `ReuseConflict` names such an edition.
 - `edition`, `size`, `get`, `condition_at`, `entries` and `item_count` agree with each other and with those edits.
 - No edit splits an item in two or merges two, and `translate` finds the same item or rightly says that it's missing. Two items are in the same order in any two editions that have both (laws.stet).
 - Some edition is always offered, `range` says which, and no edit changes that. Every stored item, and each of its values, is in at least one offered edition, and in none that isn't.
@@ -104,7 +128,7 @@ Every call that takes a configuration, a condition or a scope panics if that's o
 ## What's only tested
 - Reading and writing conditions. Random formulas over 16 options are compared with the proved operators, and read back from their text (tests/condition_text.tests).
 - That `describe` finds such a text, with no needless word or `not`, and the same one for conditions that pick the same offered editions. Every range and condition over three options is tried, and random ones over up to seven (tests/description.tests).
-- That items with equivalent conditions share one copy in memory, by running `append`, `insert`, `remove`, `replace` and each change of range under a memory limit (tests/memory.tests).
+- That items with equivalent conditions share one copy in memory, by running `append`, `insert`, `remove`, `replace`, `reuse` and each change of range under a memory limit (tests/memory.tests).
 - That an edit of an item with many values is quick, and leaves alone those that it doesn't reach, so that copies of the list share them (tests/many_values.tests).
-- That a value has just one entry for all the editions that show it. A plain grid of items and editions checks that, and is a second check of the proved rules about lists and their ranges (tests/model.tests).
+- That a value has just one entry for all the editions that show it, including those that reuse it, and that no other place between the neighbours would have avoided a `ReuseConflict`. A plain grid of items and editions checks those, and is a second check of the proved rules about lists and their ranges (tests/model.tests).
 - By examples: which words can be names, which spaces separate them, which `OptionError` a name gets, `names_on`, and the messages.
