@@ -103,22 +103,41 @@ An edition that isn't offered reads and translates as an empty list. An edit thr
 With 16 options, 200,000 items and 3,800 conditions, a change of range takes 1 to 2 s. That grows with the number of values and of conditions, and one item with 65,536 values takes 7 s. With 16 options, `describe` takes about 2 ms for an ordinary condition, and 3 s for the longest.
 
 ## What's proved
-- A configuration has just the options that you named, and `options.on(name)` is met just where that option is on. Both refuse an unknown name, and no two options have the same one. `always`, `exactly`, `negated`, `and_also`, `or_else` and `can_be_met` mean what they say.
-- No edit changes an edition outside its scope, and one that's refused changes nothing.
-- The edition that you edit through changes just as an ordinary list would. Every edit changes the other offered editions in scope as the table says, and all but a reuse do so at the translated position.
-- An edit fails with `NotOffered` exactly when its edition isn't offered, and that names the edition. Otherwise a position is refused exactly when it's out of range, and `OutOfRange` gives that position and the edition's size.
-- Otherwise a move is refused exactly when putting the item just past its target would reorder an offered edition that's out of scope, and `OrderConflict` names such an edition.
-- A reuse changes no edition that already has the item, and not the number of items. The editions that gain it have that same item, with the source's value, in the place between the two neighbours that's nearest to where it was. The other items keep their order.
-- A reuse checks the source's position before its own. If both are in range, it fails with `AlreadyPresent` exactly when the edition has the item, and that gives its position. Otherwise it's refused exactly when that nearest place would reorder an edition that has the item, and `ReuseConflict` names such an edition.
-- `edition`, `size`, `get`, `condition_at`, `entries` and `item_count` agree with each other and with those edits.
-- No edit splits an item in two or merges two, and `translate` finds the same item or rightly says that it's missing. Two items are in the same order in any two editions that have both (laws.stet).
-- Some edition is always offered, `range` says which, and no edit changes that. Every stored item, and each of its values, is in at least one offered edition, and in none that isn't.
-- Equivalent conditions have one form, and so do stored ones that pick the same offered editions. The list's table of conditions has one entry for each that's in use, and no others, and `condition_count` counts those.
-- `shortest` and `longest` give an offered edition and its true size, no offered edition is shorter or longer, and a tie goes to the first.
-- Each change of range leaves just the options and the offered editions that its table says, and `offer` counts the new ones rightly. A change is refused exactly when the table or the rule for names says so, and then it changes nothing.
-- After a change of range, each offered edition has the values of the one that it was or came from, and any two share and interleave their items as those did.
+Options and conditions:
+- A configuration has just the options that you named, and `options.on(name)` is met just where that option is on. Both refuse an unknown name, and no two options have the same name.
+- `always`, `exactly`, `negated`, `and_also`, `or_else` and `can_be_met` mean what they say, and equivalent conditions are `==`.
 
-The proofs are checked for lists of Int, and those of the calls that the demo makes for lists of Text too. They cover the calls that return or fail, so they don't rule out a panic, and they say nothing about time or memory. They start from a `Condition`, so if you write a scope as text, what that text means is only tested.
+Edits:
+- No edit changes an edition outside its scope, and one that's refused changes nothing.
+- The edition that you edit through changes just as an ordinary list would. The other offered editions in scope change as "The calls" says.
+- No edit splits an item in two, merges two items or changes the range.
+- A reuse changes neither the number of items nor an edition that already has the item. The editions that gain it get that same item, with the source's value. It goes between its two new neighbours, as near as it can to where it was, and the other items keep their order.
+
+Refusals, in the order that they're checked:
+- `NotOffered` comes exactly when the edition that you edit through isn't offered, and names it.
+- `OutOfRange` comes exactly when a position is out of range, and gives that position and its edition's size. A reuse checks the source's position first.
+- `AlreadyPresent` comes exactly when your edition has the item that you reuse, and gives its position.
+- `OrderConflict` comes exactly when a move would reorder an offered edition that's out of scope, and `ReuseConflict` exactly when a reuse would reorder one that has the item. Each names such an edition. Both assume that the other items stay where they are, so an item that's hidden in your edition can block an order that no edition contradicts.
+
+Reading:
+- `edition`, `size`, `get`, `condition_at`, `entries` and `item_count` agree with each other and with the edits.
+- Two items are in the same order in any two editions that have both. `translate` finds the same item, or rightly says that it's missing (laws.stet).
+- `shortest` and `longest` give an offered edition and its true size. No offered edition is shorter or longer, and a tie goes to the first.
+
+What's stored:
+- Every item, and each of its values, is in at least one offered edition, and in none that isn't offered.
+- Conditions that pick the same offered editions count as one. The list keeps just those that are in use, and `condition_count` says how many. That items share one copy in memory is only tested.
+
+The range:
+- Some edition is always offered, and `range` says which are.
+- Each change of range leaves just the options and the offered editions that "The range" says, and `offer` counts the new ones rightly.
+- After a change, an edition that's kept reads as before, and a new one reads like the one that it was copied from. Positions translate between them as they did between the originals.
+- A change is refused exactly when it would leave no edition, names an unknown option, or adds a bad, repeated or seventeenth name. It then changes nothing. Which words are bad names is only tested.
+
+Where the proofs stop:
+- Reading and printing text is only tested. So if you use `options.condition(text)` for a scope, an append, a withdrawal or an offer, it isn't proved that the text picks the editions that you meant.
+- The proofs cover calls that return or fail. They don't rule out a panic, and say nothing about time or memory.
+- They're checked for lists of Int. The calls that the demo makes are checked for lists of Text too.
 
 ## What's checked at run time
 Every call that takes a configuration, a condition or a scope panics if that's of other options. tests/mixed_options.tests tries each such parameter.
