@@ -1,4 +1,7 @@
 // One item of a list, across all of its editions.
+//
+// A function with a `proved require` has to be `internal`. If it's `pub`, even in a private module,
+// every program that uses the package has to prove it again, for its own type of item.
 import ./carrier { Carrier }
 import ./edition_set { EditionSet, Probe, origin_of }
 import ./pool { Pool }
@@ -14,7 +17,7 @@ pub type Item<T: Owned> { pub readonly versions: List<Version<T>> }
   claim every version in @versions { not version.editions.is_empty() }
   claim every edition: Size { @shown_in(edition).size <= 1 }
 
-pub fn Item.new(take value: T, editions: Frozen<EditionSet>, edit pool: Pool) -> Item<T> {
+internal fn Item.new(take value: T, editions: Frozen<EditionSet>, edit pool: Pool) -> Item<T> {
   proved require not editions.is_empty()
   claim every edition: Size {
     identical(result.shown_in(edition), if editions.has(edition) { [old value] } else { [] })
@@ -70,7 +73,11 @@ pub fn Item.find_edition(self, among: EditionSet) -> Size? {
 
 // Takes the item out of these editions, and returns those of them that had it. A version that's
 // left with none is dropped.
-pub fn Item.remove_from(edit self, editions: Frozen<EditionSet>, edit pool: Pool) -> EditionSet {
+internal fn Item.remove_from(
+  edit self,
+  editions: Frozen<EditionSet>,
+  edit pool: Pool,
+) -> EditionSet {
   proved require every set: Frozen<EditionSet> { pool.uses_of(set) >= @uses_of(set) }
   claim every edition: Size {
     identical(
@@ -121,7 +128,12 @@ pub fn Item.remove_from(edit self, editions: Frozen<EditionSet>, edit pool: Pool
 }
 
 // Gives the item a new value in those of these editions that have it.
-pub fn Item.replace_in(edit self, editions: Frozen<EditionSet>, take value: T, edit pool: Pool) {
+internal fn Item.replace_in(
+  edit self,
+  editions: Frozen<EditionSet>,
+  take value: T,
+  edit pool: Pool,
+) {
   proved require every set: Frozen<EditionSet> { pool.uses_of(set) >= @uses_of(set) }
   claim every edition: Size {
     identical(
@@ -142,7 +154,7 @@ pub fn Item.replace_in(edit self, editions: Frozen<EditionSet>, take value: T, e
 }
 
 // Puts the item in these editions, which lack it. They join the version that `source` shows.
-pub fn Item.extend_to(edit self, editions: EditionSet, source: Size, edit pool: Pool) {
+internal fn Item.extend_to(edit self, editions: EditionSet, source: Size, edit pool: Pool) {
   proved require every set: Frozen<EditionSet> { pool.uses_of(set) >= @uses_of(set) }
   proved require @is_in(source)
   proved require every edition: Size { not (editions.has(edition) and @is_in(edition)) }

@@ -31,7 +31,7 @@ pub fn Pool.acquire(edit self, set: Frozen<EditionSet>) -> Frozen<EditionSet> {
 }
 
 // Counts one use fewer, and forgets the set after its last.
-pub fn Pool.release(edit self, set: Frozen<EditionSet>) {
+internal fn Pool.release(edit self, set: Frozen<EditionSet>) {
   proved require @uses_of(set) > 0
   claim every other: Frozen<EditionSet> {
     @uses_of(other) == (old self).uses_of(other) - Int(other == set)
