@@ -171,8 +171,10 @@ internal fn Item.extend_to(edit self, editions: EditionSet, source: Size, edit p
   at = @versions.find_where(version => version.editions.has(source))
     else panic("the source has the item")
   widened = @versions[at].editions.union(editions)
+  proof splitting_at_a_version(@versions, at)
   pool.release(@versions[at].editions)
   @versions[at].editions = pool.acquire(Frozen.of(widened))
+  proof splitting_at_a_version(@versions, at)
 }
 
 // Returns the item as it is after a change of range, and counts it in the new pool. A version whose
@@ -250,5 +252,17 @@ pub proof fn showing_a_version<T: Owned>(item: Item<T>, at: Size) {
     if item.versions[at].editions.has(edition) {
       identical(item.shown_in(edition), [item.versions[at].value])
     }
+  }
+}
+
+proof fn splitting_at_a_version<T: Owned>(versions: [Version<T>], at: Size) {
+  require at < versions.size
+  claim every edition: Size {
+    identical(
+      values_of(versions, edition),
+      values_of(versions[..at], edition)
+        + (if versions[at].editions.has(edition) { [versions[at].value] } else { [] })
+        + values_of(versions[at + 1..], edition),
+    )
   }
 }

@@ -104,6 +104,7 @@ pub fn VariantList.offer(edit self, condition: Condition, names: [Str]) -> Size 
 
     invariant offered_count == @new_below(condition, switched, edition)
 
+    proof offering_one_more(self, condition, switched, edition)
     model = model_of(edition, switched)
     if condition.editions.has(edition) and @withdrawn.has(edition) and not @withdrawn.has(model) {
       origins.push(model)
@@ -290,7 +291,7 @@ pub spec fn VariantList.new_below(
   switched: Configuration,
   end: Size,
 ) -> Int {
-  range_list(0, end).count(edition => @would_offer(condition, switched, edition))
+  range_list(0, end).sum(edition => Int(@would_offer(condition, switched, edition)))
 }
 
 pub spec fn VariantList.has_range_of(self, other: VariantList<T>) -> Bool {

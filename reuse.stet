@@ -114,7 +114,9 @@ pub fn VariantList.reuse(
   }
 
   end = nearest_index(@items, start, gap, through.number)
+  proof showing_no_more(@items, through.number)
   proof finding_the_nearest_slot(self, through, position, start, gap, end)
+  prove start == slot and end == new_slot
   holders = @items[start].editions()
   for item in passed_by(@items, start, end) {
     if item.find_edition(holders) is some(number) {
@@ -127,13 +129,20 @@ pub fn VariantList.reuse(
     passing_shifts(self, start, end, edition)
   }
 
-  proof splitting_at_an_item(@items, start)
+  prove identical(@items[start].shown_in(source.number), [source_values[source_position]]) by {
+    removing_seen(@items, start, source.number)
+  }
+
   gainers = @offered_among(scope.editions(through)).difference(holders)
   var item = @items.remove(start)
   item.extend_to(gainers, source.number, edit @pool)
-  proof inserting_an_item(@items, end, item)
   spec extended = item
+  prove every edition: Size {
+    extended.is_in(edition) == (holders.has(edition) or gainers.has(edition))
+  }
+
   @items.insert(end, item)
+  proof relocating_an_item(old @items, @items, start, end, extended)
   prove every edition: Size {
     identical(
       @values(edition),
@@ -156,6 +165,9 @@ pub fn VariantList.reuse(
 // would see it in the gap before `items[gap]`.
 fn nearest_index<T: Owned>(items: [Item<T>], start: Size, gap: Size, edition: Size) -> Size {
   require start < items.size, gap <= items.size
+  claim is_nearest(items, start, gap, edition, result) by {
+    if start < gap { passing_hidden_items(items, edition, result + 1, gap) }
+  }
 
   if gap <= start { return gap }
   last_to_pass = items[start..gap].find_last_where(item => item.is_in(edition)) else return start

@@ -583,6 +583,7 @@ pub fn VariantList.move(edit self, through: Configuration, position: Int, target
   item = @items.remove(start)
   proof inserting_an_item(@items, end, item)
   @items.insert(end, item)
+  proof relocating_an_item(old @items, @items, start, end, (old @items)[start])
   prove every edition: Size {
     shown(@items, edition).size == shown(old @items, edition).size
   }
@@ -631,6 +632,10 @@ fn Scope.editions(self, through: Configuration) -> Frozen<EditionSet> {
 fn VariantList.item_index(self, through: Configuration, position: Int) -> Size fails OutOfRange {
   require through.options == @options
   claim succeeds == (0 <= position < @values(through.number).size)
+  claim if fails OutOfRange { position: refused, size } {
+    refused == position and size == @values(through.number).size
+  }
+
   claim if succeeds { index_of(@items, through.number, position) == result }
 
   index_of(@items, through.number, position) else fail OutOfRange { position, size: @size(through) }
@@ -639,6 +644,10 @@ fn VariantList.item_index(self, through: Configuration, position: Int) -> Size f
 fn VariantList.gap_index(self, through: Configuration, position: Int) -> Size fails OutOfRange {
   require through.options == @options
   claim succeeds == (0 <= position <= @values(through.number).size)
+  claim if fails OutOfRange { position: refused, size } {
+    refused == position and size == @values(through.number).size
+  }
+
   claim if succeeds {
     result <= @items.size
       and result == (index_of(@items, through.number, position) else @items.size)
@@ -650,6 +659,7 @@ fn VariantList.gap_index(self, through: Configuration, position: Int) -> Size fa
 fn count_in<T: Owned>(items: [Item<T>], edition: Size) -> Size {
   claim result == shown(items, edition).size
 
+  proof counting_what_is_shown(items, items.size, edition)
   items.count(item => item.is_in(edition))
 }
 
@@ -664,6 +674,11 @@ fn index_of<T: Owned>(items: [Item<T>], edition: Size, position: Int) -> Size? {
 
   var passed = 0
   for index, item in items {
+    invariant passed == shown(items[..index], edition).size
+    invariant position < 0 or passed <= position
+
+    proof splitting_at_an_item(items, index)
+    proof showing_one_more(items, index, edition)
     if not item.is_in(edition) { continue }
     if passed == position { return index }
     passed += 1
@@ -677,9 +692,7 @@ pub spec fn VariantList.values(self, edition: Size) -> [T] { shown(@items, editi
 
 // Whether an edition has each of the stored items. Values can't show that two editions have the
 // same item, so each edit also claims what it does to this.
-pub spec fn VariantList.presence(self, edition: Size) -> [Bool] {
-  @items.map(item => item.is_in(edition))
-}
+pub spec fn VariantList.presence(self, edition: Size) -> [Bool] { present(@items, edition) }
 
 // How many stored items come before the one at this position, or before the end.
 pub spec fn VariantList.slot(self, through: Configuration, position: Int) -> Size {
@@ -788,4 +801,8 @@ spec fn selected<T: Owned>(entries: [Entry<T>], edition: Size) -> [T] {
 
 spec fn shown<T: Owned>(items: [Item<T>], edition: Size) -> [T] {
   items.flat_map(item => item.shown_in(edition))
+}
+
+spec fn present<T: Owned>(items: [Item<T>], edition: Size) -> [Bool] {
+  items.map(item => item.is_in(edition))
 }

@@ -21,6 +21,18 @@ proof fn copying_one_more<T: Owned>(
   claim if carried.versions.size == 0 { are_copies(before[..at + 1], after, origins) }
 }
 
+proof fn offering_one_more<T: Owned>(
+  list: VariantList<T>,
+  condition: Condition,
+  switched: Configuration,
+  edition: Size,
+) {
+  require edition < list.options.configuration_count()
+  claim list.new_below(condition, switched, edition + 1)
+    == list.new_below(condition, switched, edition)
+      + Int(list.would_offer(condition, switched, edition))
+}
+
 // So retiring an option loses no edition that has the setting which is kept.
 proof fn putting_a_setting_back(edition: Size, bit: Size, option_count: Size) {
   require bit < option_count <= 16, edition < 1 << option_count

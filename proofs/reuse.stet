@@ -6,49 +6,85 @@ part of variants
 proof fn finding_the_nearest_slot<T: Owned>(
   list: VariantList<T>,
   through: Configuration,
-  position: Int,
+  position: Size,
   start: Size,
   gap: Size,
   end: Size,
 ) {
   require start < list.items.size, not list.items[start].is_in(through.number)
-  require 0 <= position <= list.values(through.number).size, gap == list.slot(through, position)
-  require end == nearest_index(list.items, start, gap, through.number)
+  require position <= list.values(through.number).size, gap == list.slot(through, position)
+  require is_nearest(list.items, start, gap, through.number, end)
   claim end == list.nearest_slot(through, position, start)
   claim list.position_at(start, end, through.number) == position
 
   spec items = list.items
   spec edition = through.number
-  prove shown(items[..gap], edition).size == position
+  counting_up_to_a_slot(list, through, position)
+  counting_without_a_hidden_item(items, start, end, edition)
+  showing_one_more(items, end, edition)
   if position > 0 {
     spec previous = list.slot(through, position - 1)
-    splitting_at_an_item(items, previous)
-    prove previous < gap by {
-      if gap < items.size { keeping_order(items, edition, previous, gap) }
-    }
-
-    if start < previous {
-      prove items[start..gap][previous - start].is_in(edition)
-      prove previous <= end < gap and items[end].is_in(edition)
-      splitting_at_an_item(items[..gap], end)
-      keeping_order(items, edition, previous, end)
-    }
+    counting_up_to_a_slot(list, through, position - 1)
+    showing_one_more(items, previous, edition)
+    showing_no_fewer(items, edition, gap, previous)
+    showing_no_fewer(items, edition, end + 1, previous)
+    showing_no_fewer(items, edition, previous + 1, end)
   }
+}
+
+// Whether the item at `start` passes all of an edition's items before the gap, and no more items
+// than it has to, by moving to `end`.
+spec fn is_nearest<T: Owned>(
+  items: [Item<T>],
+  start: Size,
+  gap: Size,
+  edition: Size,
+  end: Size,
+) -> Bool {
+  if gap <= start { return end == gap }
+  start <= end < gap <= items.size
+    and (end == start or items[end].is_in(edition))
+    and shown(items[..end + 1], edition).size == shown(items[..gap], edition).size
+}
+
+proof fn counting_up_to_a_slot<T: Owned>(
+  list: VariantList<T>,
+  through: Configuration,
+  position: Size,
+) {
+  require position <= list.values(through.number).size
+
+  spec slot = list.slot(through, position)
+  claim slot <= list.items.size and shown(list.items[..slot], through.number).size == position
+  claim if position < list.values(through.number).size {
+    slot < list.items.size and list.items[slot].is_in(through.number)
+  }
+}
+
+proof fn counting_without_a_hidden_item<T: Owned>(
+  items: [Item<T>],
+  start: Size,
+  end: Size,
+  edition: Size,
+) {
+  require start < items.size, end < items.size, not items[start].is_in(edition)
+  claim shown(items.without(start)[..end], edition).size
+    == shown(items[..end + Int(start < end)], edition).size
 
   if start < end {
-    prove end < gap and items[end].is_in(edition)
-    splitting_at_an_item(items[..gap], end)
-    keeping_order(items, edition, list.slot(through, position - 1), end)
     prove identical(items.without(start)[..end], items[..end + 1].without(start))
     splitting_at_an_item(items[..end + 1], start)
-    prove shown(items[..end + 1], edition).size == shown(items[..end], edition).size + 1
   } else {
     prove identical(items.without(start)[..end], items[..end])
-    if start < gap {
-      showing_nothing(items[start..gap], edition)
-      prove identical(items[..gap], items[..start] + items[start..gap])
-    }
   }
+}
+
+proof fn passing_hidden_items<T: Owned>(items: [Item<T>], edition: Size, a: Size, b: Size) {
+  require a <= b <= items.size, every at in a..b { not items[at].is_in(edition) }
+  claim shown(items[..a], edition).size == shown(items[..b], edition).size
+
+  showing_nothing(items[a..b], edition)
+  prove identical(items[..b], items[..a] + items[a..b])
 }
 
 // An item changes its position in just those editions that have one of the items that it passes.
@@ -94,5 +130,6 @@ proof fn reusing_seen<T: Owned>(
     )
   }
 
-  splitting_at_an_item(list.items, start)
+  removing_seen(list.items, start, edition)
+  inserting_seen(list.items.without(start), end, item, edition)
 }

@@ -1,4 +1,7 @@
 // What a change to the list of all items does to each edition.
+//
+// A program that has claims proves ours again for its own type of item, and without proofs/found/.
+// So a proof that takes a long search here may fail there, and should be given more steps.
 
 part of variants
 
@@ -38,6 +41,67 @@ proof fn splitting_at_an_item<T: Owned>(items: [Item<T>], index: Size) {
   }
 }
 
+// In an edition that has the item, taking it out is an ordinary list's removal.
+proof fn removing_seen<T: Owned>(items: [Item<T>], index: Size, edition: Size) {
+  require index < items.size
+
+  spec values = shown(items, edition)
+  spec position = shown(items[..index], edition).size
+  claim if items[index].is_in(edition) {
+    position < values.size
+      and identical(items[index].shown_in(edition), [values[position]])
+      and identical(shown(items.without(index), edition), values.without(position))
+  } else {
+    identical(shown(items.without(index), edition), values)
+  }
+
+  splitting_at_an_item(items, index)
+}
+
+// In an edition that has the item, putting it in is an ordinary list's insert.
+proof fn inserting_seen<T: Owned>(items: [Item<T>], index: Size, item: Item<T>, edition: Size) {
+  require index <= items.size
+
+  spec values = shown(items, edition)
+  claim identical(
+    shown(inserted(items, index, item), edition),
+    if item.is_in(edition) {
+      inserted(values, shown(items[..index], edition).size, item.shown_in(edition)[0])
+    } else {
+      values
+    },
+  )
+
+  inserting_an_item(items, index, item)
+}
+
+proof fn showing_one_more<T: Owned>(items: [Item<T>], index: Size, edition: Size) {
+  require index < items.size
+  claim shown(items[..index + 1], edition).size
+    == shown(items[..index], edition).size + Int(items[index].is_in(edition))
+
+  splitting_at_an_item(items[..index + 1], index)
+}
+
+proof fn counting_what_is_shown<T: Owned>(items: [Item<T>], end: Size, edition: Size) {
+  require end <= items.size
+  claim items[..end].count(item => item.is_in(edition)) == shown(items[..end], edition).size
+
+  if end > 0 {
+    counting_what_is_shown(items, end - 1, edition)
+    showing_one_more(items, end - 1, edition)
+  }
+}
+
+proof fn showing_no_fewer<T: Owned>(items: [Item<T>], edition: Size, a: Size, b: Size) {
+  require a <= items.size, b <= items.size
+  claim if a <= b {
+    shown(items[..a], edition).size <= shown(items[..b], edition).size
+  }
+
+  if a <= b { prove identical(items[..b], items[..a] + items[a..b]) }
+}
+
 // In a move, an item trades places with the run of items that it passes.
 proof fn trading_places<T: Owned>(
   before: [Item<T>],
@@ -70,6 +134,11 @@ proof fn trading_places<T: Owned>(
         + shown(before[high..], edition),
     )
   }
+
+  prove identical(
+    before,
+    before[..low] + before[low..middle] + before[middle..high] + before[high..],
+  )
 }
 
 proof fn showing_nothing<T: Owned>(items: [Item<T>], edition: Size) {
@@ -78,6 +147,37 @@ proof fn showing_nothing<T: Owned>(items: [Item<T>], edition: Size) {
 
 proof fn showing_no_more<T: Owned>(items: [Item<T>], edition: Size) {
   claim shown(items, edition).size <= items.size
+}
+
+// A move or a reuse takes one item out and puts it back elsewhere, perhaps in more editions.
+proof fn relocating_an_item<T: Owned>(
+  before: [Item<T>],
+  after: [Item<T>],
+  start: Size,
+  end: Size,
+  item: Item<T>,
+) {
+  require start < before.size, end < before.size
+  require identical(after, inserted(before.without(start), end, item))
+  claim every edition: Size {
+    present(after, edition)
+      == inserted(present(before, edition).without(start), end, item.is_in(edition))
+  }
+
+  claim every set: Frozen<EditionSet> {
+    after.sum(other => other.uses_of(set))
+      == before.sum(other => other.uses_of(set)) - before[start].uses_of(set) + item.uses_of(set)
+  }
+
+  claim every edition: Size {
+    shown(after, edition).size
+      == shown(before, edition).size
+        - before[start].shown_in(edition).size
+        + item.shown_in(edition).size
+  }
+
+  splitting_at_an_item(before, start)
+  inserting_an_item(before.without(start), end, item)
 }
 
 // A move leaves an edition alone if it lacks the item, or all of those that are passed.
@@ -143,10 +243,14 @@ proof fn moving_seen<T: Owned>(
   spec before = list.items
   if before[start].is_in(edition) {
     spec rest = before.without(start)
-    splitting_at_an_item(before, start)
-    inserting_an_item(rest, end, before[start])
-    keeping_order(before, through.number, start, end)
-    counting_without_an_item(before, start, end, edition)
+    prove shown(rest[..end], edition).size
+        == list.destination(through, position, target, edition) by {
+      keeping_order(before, through.number, start, end)
+      counting_without_an_item(before, start, end, edition)
+    }
+
+    removing_seen(before, start, edition)
+    inserting_seen(rest, end, before[start], edition)
   } else {
     moving_unseen(before, after, start, end, edition)
   }
