@@ -114,12 +114,15 @@ pub fn VariantList.reuse(
   }
 
   end = nearest_index(@items, start, gap, through.number)
+
+  // The position is at most the number of items, so it's a Size.
   proof showing_no_more(@items, through.number)
   proof finding_the_nearest_slot(self, through, position, start, gap, end)
   prove start == slot and end == new_slot
   holders = @items[start].editions()
   for item in passed_by(@items, start, end) {
     if item.find_edition(holders) is some(number) {
+      // This edition has both items, so it's one that would be reordered.
       proof passing_shifts(self, start, end, number)
       fail ReuseConflict { edition: @options.numbered(number) }
     }

@@ -675,10 +675,11 @@ fn index_of<T: Owned>(items: [Item<T>], edition: Size, position: Int) -> Size? {
   var passed = 0
   for index, item in items {
     invariant passed == shown(items[..index], edition).size
+
+    // The loop never runs past the position.
     invariant position < 0 or passed <= position
 
     proof splitting_at_an_item(items, index)
-    proof showing_one_more(items, index, edition)
     if not item.is_in(edition) { continue }
     if passed == position { return index }
     passed += 1

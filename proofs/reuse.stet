@@ -22,6 +22,9 @@ proof fn finding_the_nearest_slot<T: Owned>(
   counting_up_to_a_slot(list, through, position)
   counting_without_a_hidden_item(items, start, end, edition)
   showing_one_more(items, end, edition)
+
+  // The edition has one item fewer before `previous` than before the gap. Counts only grow along
+  // the list, so comparing them shows that `previous` is the last item that has to be passed.
   if position > 0 {
     spec previous = list.slot(through, position - 1)
     counting_up_to_a_slot(list, through, position - 1)
@@ -70,21 +73,11 @@ proof fn counting_without_a_hidden_item<T: Owned>(
   require start < items.size, end < items.size, not items[start].is_in(edition)
   claim shown(items.without(start)[..end], edition).size
     == shown(items[..end + Int(start < end)], edition).size
-
-  if start < end {
-    prove identical(items.without(start)[..end], items[..end + 1].without(start))
-    splitting_at_an_item(items[..end + 1], start)
-  } else {
-    prove identical(items.without(start)[..end], items[..end])
-  }
 }
 
 proof fn passing_hidden_items<T: Owned>(items: [Item<T>], edition: Size, a: Size, b: Size) {
   require a <= b <= items.size, every at in a..b { not items[at].is_in(edition) }
   claim shown(items[..a], edition).size == shown(items[..b], edition).size
-
-  showing_nothing(items[a..b], edition)
-  prove identical(items[..b], items[..a] + items[a..b])
 }
 
 // An item changes its position in just those editions that have one of the items that it passes.
@@ -130,6 +123,7 @@ proof fn reusing_seen<T: Owned>(
     )
   }
 
+  // The item is taken out, and put back with its new editions.
   removing_seen(list.items, start, edition)
   inserting_seen(list.items.without(start), end, item, edition)
 }

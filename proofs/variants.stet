@@ -54,8 +54,6 @@ proof fn removing_seen<T: Owned>(items: [Item<T>], index: Size, edition: Size) {
   } else {
     identical(shown(items.without(index), edition), values)
   }
-
-  splitting_at_an_item(items, index)
 }
 
 // In an edition that has the item, putting it in is an ordinary list's insert.
@@ -79,18 +77,13 @@ proof fn showing_one_more<T: Owned>(items: [Item<T>], index: Size, edition: Size
   require index < items.size
   claim shown(items[..index + 1], edition).size
     == shown(items[..index], edition).size + Int(items[index].is_in(edition))
-
-  splitting_at_an_item(items[..index + 1], index)
 }
 
 proof fn counting_what_is_shown<T: Owned>(items: [Item<T>], end: Size, edition: Size) {
   require end <= items.size
   claim items[..end].count(item => item.is_in(edition)) == shown(items[..end], edition).size
 
-  if end > 0 {
-    counting_what_is_shown(items, end - 1, edition)
-    showing_one_more(items, end - 1, edition)
-  }
+  if end > 0 { counting_what_is_shown(items, end - 1, edition) }
 }
 
 proof fn showing_no_fewer<T: Owned>(items: [Item<T>], edition: Size, a: Size, b: Size) {
@@ -98,8 +91,6 @@ proof fn showing_no_fewer<T: Owned>(items: [Item<T>], edition: Size, a: Size, b:
   claim if a <= b {
     shown(items[..a], edition).size <= shown(items[..b], edition).size
   }
-
-  if a <= b { prove identical(items[..b], items[..a] + items[a..b]) }
 }
 
 // In a move, an item trades places with the run of items that it passes.
@@ -177,7 +168,6 @@ proof fn relocating_an_item<T: Owned>(
   }
 
   splitting_at_an_item(before, start)
-  inserting_an_item(before.without(start), end, item)
 }
 
 // A move leaves an edition alone if it lacks the item, or all of those that are passed.
