@@ -31,11 +31,11 @@ Below, `through`, `other` and `source` are configurations, and positions count f
 
 | Call | What it does |
 |-|-|
-| `append(value, condition)` | Adds an item at the end of each offered edition that meets the condition. |
+| `append(value, condition)` | Adds an item at the end of each offered edition that meets the condition. Offer an edition before you append for it, since an item that no offered edition gets is dropped with no failure, and a later `offer` doesn't bring it back. That happens just when `condition.and_also(list.range()).can_be_met()` is false. |
 | `insert(through, position, value, scope)` | Adds an item. In every edition in scope, it goes directly before the item at `position`, or where that would be. At the end, it goes last in each. |
 | `remove(through, position, scope)` | Takes the item out of the editions in scope. |
 | `replace(through, position, value, scope)` | Gives the item a new value in the editions in scope that have it. It stays one item. |
-| `move(through, position, target, scope)` | Moves the item just past the one at `target`. It fails with `OrderConflict` if that would reorder an edition that's out of scope, even by passing an item that's hidden in this one. |
+| `move(through, position, target, scope)` | Moves the item just past the one at `target`. It fails with `OrderConflict` if that would reorder an edition that's out of scope, even by passing an item that's hidden in this one. Moving the item back isn't an undo, since it may not pass the same hidden items again, which leaves another edition in scope in a new order. To undo safely, keep `before = copy list` from before the move, and go back with `list = before`. |
 | `reuse(through, position, source, source_position, scope)` | Gives the editions in scope that lack it the item at `source_position` of `source`, with the value that it has there. It stays one item. See below. |
 | `edition(through)`, `size(through)`, `get(through, position)` | Read one edition. |
 | `translate(through, position, other)` | Finds the item in another edition: `:at(n)`, or `:missing(n)` with where it would be. |
@@ -48,7 +48,9 @@ A bad position fails with `OutOfRange`, except that `get` and `condition_at` ret
 
 `options.condition` reads names, `not`, `and`, `or`, `always`, `never` and parentheses. You can also build a condition with `options.on(name)`, `configuration.exactly()`, `negated()`, `and_also` and `or_else`, and test one by `configuration.meets(condition)`. Equivalent conditions are `==`, and print as the same text, which reads back. Giving a list a configuration or a condition of other options is a panic.
 
-A call that takes a position scans the items before it, so read a whole edition by `edition`, and not by `get` in a loop. With 16 options, 200,000 items and 3,800 different conditions, an edit takes about 1.5 ms, `shortest` half a second, and the list 55 MB. A move that isn't `:everywhere` also checks each item that it passes, which can take 0.1 s for all 200,000. One item can have a value of its own in all 65,536 editions. Setting each then takes about 0.25 ms, but `condition_at` or `move` reads them all, in 50 ms.
+A call that takes a position scans the items before it, so read a whole edition by `edition`, and not by `get` in a loop. It scans their values too, so with 10 options, giving each item its own value in every edition takes about 4 s for 100 items, and 18 s for 200. Set one value for many editions with a scope where you can, or else work from the last item to the first, which takes under a second for 200.
+
+With 16 options, 200,000 items and 3,800 different conditions, an edit takes about 1.5 ms, `shortest` half a second, and the list 55 MB. A move that isn't `:everywhere` also checks each item that it passes, which can take 0.1 s for all 200,000. One item can have a value of its own in all 65,536 editions. Setting each then takes about 0.25 ms, but `condition_at` or `move` reads them all, in 50 ms.
 
 ## Reusing an item
 Inserting a step that another edition already has makes a second item. `reuse` brings in the same one, so translations and later edits find it.
@@ -67,7 +69,13 @@ A reuse is refused, and changes nothing, for the first of these that applies:
 | `NotOffered` | `through` isn't offered. |
 | `OutOfRange` | `source_position` is out of range, or else `position` is. A source that isn't offered is empty. |
 | `AlreadyPresent` | The edition already has the item. The failure gives its position there. |
-| `ReuseConflict` | To get there, the item would pass another that shares an edition with it, even one that's hidden in this edition. The failure names that edition, and a wider scope doesn't help. Choose another position, or move the item first. |
+| `ReuseConflict` | To get there, the item would pass another that shares an edition with it, even one that's hidden in this edition. The failure names that edition, and a wider scope doesn't help. Choose another position, or move the item first if its editions should be reordered too. If only a hidden item is in the way, leave them alone: reuse the item at another position, and then move its neighbour, as below. |
+
+```stet
+// [uk] reads Unpack, Fuse, Plug in. Level can't go after Fuse, as Calibrate is hidden between them.
+manual.reuse(uk, 1, eu, 2, :only_here)  // Unpack, Level, Fuse, Plug in
+manual.move(uk, 2, 1, :only_here)  // Unpack, Fuse, Level, Plug in
+```
 
 Whatever its scope, a reuse checks each item that it passes, so it takes as long as a move that isn't `:everywhere`. With 16 options and 200,000 items, that's a few ms if it passes few, and under 0.2 s if it passes them all.
 

@@ -1,35 +1,10 @@
 // Examples of reusing an item, on a manual that's sold for exactly one of three regions.
 import variants {
-  AlreadyPresent, Configuration, NotOffered, Options, OutOfRange, ReuseConflict, Scope, VariantList,
+  AlreadyPresent, NotOffered, Options, OutOfRange, ReuseConflict, Scope, VariantList,
 }
-
-type Manual = VariantList<Text>
-
-fn manual() -> Manual {
-  var list = VariantList<Text>.new(Options.new(["eu", "us", "uk", "pro"]))
-  list.withdraw(
-    list.options.condition("eu and us or eu and uk or us and uk or not (eu or us or uk)")
-  )
-  append(edit list, "Unpack", "always")
-  append(edit list, "CE", "eu")
-  append(edit list, "FCC", "us")
-  append(edit list, "Level", "always")
-  append(edit list, "Calibrate", "pro")
-  append(edit list, "Plug in", "always")
-  list
-}
-
-fn append(edit list: Manual, value: Str, condition: Str) {
-  list.append(value, list.options.condition(condition))
-}
-
-fn at(list: Manual, names_on: Str) -> Configuration {
-  list.options.configuration(names_on.words().list())
-}
+import ./manual { Manual, append, at, manual, reads }
 
 fn here_and(list: Manual, condition: Str) -> Scope { :here_and(list.options.condition(condition)) }
-
-fn reads(list: Manual, names_on: Str) -> Text { list.edition(at(list, names_on)).join(", ") }
 
 fn stored(list: Manual) -> Text { list.entries().map(entry => entry.value).join(", ") }
 
