@@ -1,8 +1,7 @@
 # Notes
 
 ## Open questions
-- **What should a reuse do if its place contradicts an edition that has the item?** The ticket names no failure for that. Reusing Plug in at the start of an edition that has Unpack would break rule 3, or else change the editions that have both. So it's refused with `ReuseConflict`, which names one of those. It isn't an `OrderConflict`, since that edition may be in scope (rule 9).
-- **Should a reuse shift other items to get around hidden ones?** It doesn't, since the ticket has them keep their order. With the editions [A, P] and [B], reusing A after B is refused if P is stored before B, and allowed if it's stored after.
+None.
 
 ## Rules that must always hold
 1. An edit never changes an edition outside its stated scope, and an edit that's refused changes nothing.
@@ -19,12 +18,14 @@
 12. A description picks just the offered editions that its condition does.
 13. A reused item is one item in all its editions, and the number of items doesn't change.
 14. Reusing an item never changes an edition that already has it, or one outside the scope.
+15. A program that uses the package can be released on a new machine, whatever its items' type.
 
 ## Other rules
 - A list has up to 16 options, which makes 65,536 editions. A condition takes a bit for each edition, so every further option would double its memory.
 - The edition that's being edited is always in scope.
 - A move is refused if an offered edition outside its scope has both the item and one that it would pass, which may be hidden in the edition being edited. Removing the item and inserting a new one is always allowed, and makes two items even if their values are equal.
 - A move doesn't shift other items to get around hidden ones. With the editions [A, B] and [A, P], moving A past B in the first alone is refused if P is stored before B, and allowed if it's stored after. Moving B before A is allowed either way.
+- A reuse doesn't shift other items to get around hidden ones either. With the editions [A, P] and [B], reusing A after B is refused if P is stored before B, and allowed if it's stored after.
 - A reuse checks that its edition is offered, then the source's position, then its own, then that its edition lacks the item, and last the order of the editions that have it.
 - A reused item goes between its two new neighbours, as near as it can to its present place among the entries, and the other items keep their order there. The editions that gain it show the source's value, and share that value's entry.
 - An item that's replaced in some editions is still one item, with a value for each group of editions.
@@ -34,7 +35,7 @@
 - A description prefers options that are on, even if that's longer. With three regions, `not eu` is described as `us or uk`.
 - Any of Unicode's spaces separates a condition's words, including a no-break one, and none can be in a name.
 - Parentheses that are nested more than about 250 deep fail with `TooDeep`.
-- Appending under a condition that no offered edition meets stores nothing, and isn't an error.
+- An insert into an empty edition is at its end, so it goes last in the other editions in scope.
 - An offer with no names offers nothing, since each edition is then its own model.
 - The last option can be retired, which leaves one edition.
 - An edition that isn't offered has one gap, at 0. As in any empty edition, that's its end, so it translates to the other edition's end.

@@ -110,6 +110,17 @@ An edition that isn't offered reads and translates as an empty list. An edit thr
 
 With 16 options, 200,000 items and 3,800 conditions, a change of range takes 1 to 2 s. That grows with the number of values and of conditions, and one item with 65,536 values takes 7 s. With 16 options, `describe` takes about 2 ms for an ordinary condition, and 3 s for the longest.
 
+## Releasing a program
+Items can be of any type that holds no borrows, and a release needs no proofs or settings of yours. A program that has no claims proves none of the package's, so its type of item makes no difference.
+
+That has been checked by a fresh release of a program that makes every call on lists of these eight types (test/callers/every_call.stet):
+- a record with one Text
+- a record with a Text, an Int, an F64 and a `Text?`
+- a variant whose cases hold a Text, an Int and nothing
+- `F64`, `Text?`, `List<Text>`, `Text` and `Int`
+
+If your program has any claim, even on its item type, its release proves some of the package's claims again for that type, which adds about 15 s. They're all proved here for the eight types, and test/release_with_claim.sh releases such a program for the first. For any other type, the same proofs have to be found again, which can't be checked in advance.
+
 ## What's proved
 Options and conditions:
 - A configuration has just the options that you named, and `options.on(name)` is met just where that option is on. Both refuse an unknown name, and no two options have the same name.
@@ -145,7 +156,7 @@ The range:
 Where the proofs stop:
 - Reading and printing text is only tested. So if you use `options.condition(text)` for a scope, an append, a withdrawal or an offer, it isn't proved that the text picks the editions that you meant.
 - The proofs cover calls that return or fail. They don't rule out a panic, and say nothing about time or memory.
-- They're checked for lists of Int. The calls that the demo makes are checked for lists of Text too.
+- They're checked for the eight types under "Releasing a program", except that laws.stet is checked just for lists of Int.
 
 ## What's checked at run time
 Every call that takes a configuration, a condition or a scope panics if that's of other options. tests/mixed_options.tests tries each such parameter.
@@ -158,4 +169,5 @@ Every call that takes a configuration, a condition or a scope panics if that's o
 - That items with equivalent conditions share one copy in memory, by running `append`, `insert`, `remove`, `replace`, `reuse` and each change of range under a memory limit (tests/memory.tests).
 - That an edit of an item with many values is quick, and leaves alone those that it doesn't reach, so that copies of the list share them (tests/many_values.tests).
 - That a value has just one entry for all the editions that show it, including those that reuse it, and that no other place between the neighbours would have avoided a `ReuseConflict`. A plain grid of items and editions checks those, and is a second check of the proved rules about lists and their ranges (tests/model.tests).
+- That a program can be released, by the scripts in test/, and the advice on undoing a move, appending before an offer and getting around a hidden item (tests/traps.tests).
 - By examples: which words can be names, which spaces separate them, which `OptionError` a name gets, `names_on`, and the messages.
