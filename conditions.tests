@@ -1,7 +1,5 @@
-fn numbered_options(count: Size) -> Options {
-  names = List.filled_by(count, n => "o{n}")
-  Options.new(names)
-}
+import ./tests/helpers { met_by }
+import ./tests/numbered { numbered_options }
 
 test "a configuration has the options that were named, in any order" {
   options = Options.new(["pro", "metric", "größe"])
@@ -178,20 +176,10 @@ test reworded {
   "a and b or not a and c or b and c" => "a and b or not a and c"
 }
 
-fn met_by(options: Options, numbers: [u8]) -> Condition {
-  var condition = options.always().negated()
-  for number in numbers {
-    condition = condition.or_else(options.numbered(number).exactly())
-  }
-
-  condition
-}
-
 test "every condition over three options reads back from its text" {
   options = numbered_options(3)
   for truth_table in 0..256 {
-    numbers = List.filled_by(8, n => u8(n)).filter(n => (truth_table >> n) & 1 == 1)
-    condition = met_by(options, numbers)
+    condition = met_by(options, edition => (truth_table >> edition) & 1 == 1)
     expect options.condition("{condition}") == condition
   }
 }
@@ -200,7 +188,7 @@ type Numbers = List<u8> where it.size <= 64
 
 test "a condition over eight options reads back from its text" (numbers: Numbers) {
   options = numbered_options(8)
-  condition = met_by(options, numbers)
+  condition = met_by(options, edition => numbers.has(u8(edition)))
   expect options.condition("{condition}") == condition
   expect options.condition("{condition.negated()}") == condition.negated()
 }

@@ -1,6 +1,7 @@
 // Runs each call on a long list with the most options, and prints how long it took.
 import random
-import variants { Options, Scope, VariantList }
+import variants { Scope, VariantList }
+import /tests/numbered { numbered_options }
 
 const item_count = 200_000
 const round_count = 100
@@ -64,8 +65,7 @@ fn change_the_range(edit list: VariantList<Int>) {
 }
 
 fn main() {
-  names = List.filled_by(16, n => "o{n}")
-  options = Options.new(names)
+  options = numbered_options(16)
   var list = VariantList<Int>.new(options), rng = random.new(1)
   timed("{item_count} appends, each of a newly parsed condition", () => {
     for value in 0..item_count {
@@ -97,7 +97,7 @@ fn main() {
 
   // Parity has the longest text of any condition.
   var parity = options.condition("never")
-  for name in names {
+  for name in options.names {
     option = options.on(name)
     parity = parity.or_else(option).and_also(parity.and_also(option).negated())
   }

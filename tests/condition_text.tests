@@ -1,12 +1,8 @@
 // Reading and writing conditions isn't proved, so this compares it with the operators, which are.
 import random
 import variants { Condition, Options }
-
-// Some of the names begin with others, as o12 does with o1.
-fn numbered_options(count: Size) -> Options {
-  names = List.filled_by(count, n => "o{n}")
-  Options.new(names)
-}
+import ./helpers { met_by, without }
+import ./numbered { numbered_options }
 
 // From the loosest to the tightest.
 type Binding = either | both | single
@@ -70,19 +66,9 @@ test "a chain of all the options is written as it was read" {
   expect "{options.condition(text)}" == text
 }
 
-fn without(parts: [Str], at: Size) -> List<Text> {
-  var kept = parts.map(piece => copy piece)
-  kept.remove(at)
-  kept
-}
-
 test "no term or setting can be left out of a condition's text" (truth_table: u16) {
   options = numbered_options(4)
-  var condition = options.always().negated()
-  for edition, configuration in options.configurations() {
-    if (truth_table >> edition) & 1 == 1 { condition = condition.or_else(configuration.exactly()) }
-  }
-
+  condition = met_by(options, edition => (truth_table >> edition) & 1 == 1)
   text = "{condition}"
   expect options.condition(text) == condition
   if text == "always" or text == "never" { return }

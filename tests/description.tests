@@ -1,20 +1,8 @@
 // Checks descriptions against their rules, by trying every way of making them shorter or plainer.
 import random
 import variants { Condition, Options, VariantList }
-
-fn numbered_options(count: Size) -> Options {
-  names = List.filled_by(count, n => "o{n}")
-  Options.new(names)
-}
-
-fn met_by(options: Options, is_met: fn(Int) -> Bool) -> Condition {
-  var condition = options.always().negated()
-  for edition, configuration in options.configurations() {
-    if is_met(edition) { condition = condition.or_else(configuration.exactly()) }
-  }
-
-  condition
-}
+import ./helpers { met_by, without }
+import ./numbered { numbered_options }
 
 fn list_offering(range: Condition) -> VariantList<Int> {
   var list = VariantList<Int>.new(range.options)
@@ -24,12 +12,6 @@ fn list_offering(range: Condition) -> VariantList<Int> {
 
 fn picked(list: VariantList<Int>, text: Str) -> Condition {
   list.options.condition(text).and_also(list.range())
-}
-
-fn without(parts: [Str], at: Size) -> List<Text> {
-  var kept = parts.map(piece => copy piece)
-  kept.remove(at)
-  kept
 }
 
 fn expect_well_described(list: VariantList<Int>, condition: Condition) {

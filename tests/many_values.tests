@@ -1,21 +1,17 @@
 // One item can have a value for each edition, as a part number or an exam's code does. A proof
 // can't see time or memory, so these tests limit them. In a test, CPU time is counted in steps.
 import tasks
-import variants { Configuration, Options, Scope, VariantList }
-
-fn most_options() -> Options {
-  names = List.filled_by(16, n => "o{n}")
-  Options.new(names)
-}
+import variants { Configuration, Scope, VariantList }
+import ./numbered { numbered_options }
 
 // The last editions' conditions are the largest, at 8 KB each.
 fn last_editions(count: Size) -> List<Configuration> {
-  copy most_options().configurations().last_items(count)
+  copy numbered_options(16).configurations().last_items(count)
 }
 
 // Returns a list of one item, whose value in each of these editions is that edition's index.
 fn numbered_in(editions: [Configuration]) -> VariantList<Int> {
-  var list = VariantList<Int>.new(most_options())
+  var list = VariantList<Int>.new(numbered_options(16))
   list.append(-1, list.options.always())
   for value, edition in editions { list.replace(edition, 0, value, :only_here) }
   list

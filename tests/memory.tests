@@ -1,7 +1,8 @@
 // A proof can't tell a shared condition from an equal copy of it, so these tests limit memory.
 import sim
 import tasks
-import variants { Options, VariantList }
+import variants { VariantList }
+import ./numbered { numbered_options }
 
 // With 16 options a condition takes 8 KB, so a copy for each item would take 2.4 MB.
 const item_count = 300
@@ -10,10 +11,7 @@ const memory_limit = 1 << 20
 // Each call that gives an item a condition.
 type Edit = append | insert | remove | replace | reuse
 
-fn empty_list() -> VariantList<Int> {
-  names = List.filled_by(16, n => "o{n}")
-  VariantList<Int>.new(Options.new(names))
-}
+fn empty_list() -> VariantList<Int> { VariantList<Int>.new(numbered_options(16)) }
 
 // Adds an item, whose condition is newly made, but equivalent to those of the items before it.
 fn add_item(edit list: VariantList<Int>, kind: Edit) {

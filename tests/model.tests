@@ -4,6 +4,7 @@ import variants {
   AlreadyPresent, ReuseConflict, Condition, Configuration, NoEditionLeft, NotOffered, OptionError,
   Options, OrderConflict, OutOfRange, Place, Retirement, Scope, VariantList,
 }
+import ./helpers { met_by }
 
 // Each edit writes a value that no other has, so a row's first value also identifies it.
 type Row { id: Int, cells: List<Int?> }
@@ -86,18 +87,9 @@ fn is_in_pattern(pattern: u8, edition: Int, edition_count: Int) -> Bool {
   (pattern >> (edition * 8 / edition_count)) & 1 == 1
 }
 
-fn condition_of(options: Options, picked: [Bool]) -> Condition {
-  var condition = options.always().negated()
-  for edition, configuration in options.configurations() {
-    if picked[edition] { condition = condition.or_else(configuration.exactly()) }
-  }
-
-  condition
-}
-
 fn pattern_condition(options: Options, pattern: u8) -> Condition {
   count = options.configuration_count()
-  condition_of(options, List.filled_by(count, edition => is_in_pattern(pattern, edition, count)))
+  met_by(options, edition => is_in_pattern(pattern, edition, count))
 }
 
 fn edit_through(
@@ -278,10 +270,10 @@ fn make_change(edit list: VariantList<Int>, edit grid: Grid, change: Change) {
     :withdraw(seed) => {
       picked = picked_by(seed, editions.size)
       if editions.any(edition => grid.offered[edition] and not picked[edition]) {
-        list.withdraw(condition_of(options, picked))
+        list.withdraw(met_by(options, edition => picked[edition]))
         grid.withdraw(picked)
       } else {
-        expect list.withdraw(condition_of(options, picked)) fails NoEditionLeft {}
+        expect list.withdraw(met_by(options, edition => picked[edition])) fails NoEditionLeft {}
       }
     }
     :offer(seed, name_seed) => {
@@ -293,7 +285,7 @@ fn make_change(edit list: VariantList<Int>, edit grid: Grid, change: Change) {
       })
 
       new = editions.filter(at => picked[at] and not grid.offered[at] and grid.offered[models[at]])
-      expect list.offer(condition_of(options, picked), names) == new.size
+      expect list.offer(met_by(options, edition => picked[edition]), names) == new.size
       for edition in new { grid.copy_column(models[edition], edition) }
     }
     :add_option(pick) => {

@@ -3,6 +3,7 @@ import variants {
   Configuration, EditionSize, NoEditionLeft, NotOffered, OptionError, Options, OrderConflict,
   OutOfRange, VariantList,
 }
+import ./helpers { Voucher }
 
 type Manual = VariantList<Text>
 
@@ -258,8 +259,6 @@ test "retiring an unknown option, or keeping a setting that isn't offered, chang
   expect list.retire_option("tall", :keep_off) fails OptionError.unknown("tall")
   expect_unchanged(list, before)
 }
-
-unique type Voucher { code: Int }
 
 test "the range can change even if the values can't be copied" {
   var list = VariantList<Voucher>.new(Options.new(["pro"]))

@@ -2,6 +2,7 @@
 import variants {
   AlreadyPresent, NotOffered, Options, OutOfRange, ReuseConflict, Scope, VariantList,
 }
+import ./helpers { Voucher }
 import ./manual { Manual, append, at, manual, reads }
 
 fn here_and(list: Manual, condition: Str) -> Scope { :here_and(list.options.condition(condition)) }
@@ -132,8 +133,6 @@ test "a reuse can't pass a hidden item either, and names the edition that has bo
   expect list.reuse(uk, 2, eu, 1, :everywhere) fails ReuseConflict { edition: eu_pro }
   expect_unchanged(list, before)
 }
-
-unique type Voucher { code: Int }
 
 test "an item can be reused even if its value can't be copied" {
   var list = VariantList<Voucher>.new(Options.new(["pro"]))
