@@ -1,14 +1,17 @@
-// Examples of changing the range, on a manual that's sold for exactly one of three regions.
+// Examples of changing the range.
 import variants {
-  Configuration, EditionSize, NoEditionLeft, NotOffered, OptionError, Options, OrderConflict,
-  OutOfRange, VariantList,
+  EditionSize, NoEditionLeft, NotOffered, OptionError, Options, OrderConflict, OutOfRange,
+  VariantList,
 }
 import ./helpers { Voucher }
+import ./manual {
+  Manual, append, at, counts, empty_manual, expect_unchanged, here_and, not_one_region, reads,
+  withdraw,
+}
 
-type Manual = VariantList<Text>
-
-fn manual() -> Manual {
-  var list = VariantList<Text>.new(Options.new(["eu", "us", "uk", "pro"]))
+// Unlike `manual()`, this has no Level, and all of its 16 editions are still offered.
+fn five_steps() -> Manual {
+  var list = empty_manual("eu us uk pro")
   append(edit list, "Unpack", "always")
   append(edit list, "CE", "eu")
   append(edit list, "FCC", "us")
@@ -17,63 +20,42 @@ fn manual() -> Manual {
   list
 }
 
-const not_one_region = "eu and us or eu and uk or us and uk or not (eu or us or uk)"
-
-fn one_region() -> Manual {
-  var list = manual()
+// The same, with just the six editions that have exactly one region.
+fn five_steps_by_region() -> Manual {
+  var list = five_steps()
   withdraw(edit list, not_one_region)
   list
 }
-
-fn append(edit list: Manual, value: Str, condition: Str) {
-  list.append(value, list.options.condition(condition))
-}
-
-fn withdraw(edit list: Manual, condition: Str) { list.withdraw(list.options.condition(condition)) }
 
 fn offer(edit list: Manual, condition: Str, names: [Str]) -> Int {
   list.offer(list.options.condition(condition), names)
 }
 
-fn at(list: Manual, names_on: Str) -> Configuration {
-  list.options.configuration(names_on.words().list())
-}
-
-fn reads(list: Manual, names_on: Str) -> Text { list.edition(at(list, names_on)).join(", ") }
-
 fn offered(list: Manual) -> List<Text> {
   list.options.configurations().filter(edition => edition.meets(list.range())).map(each => "{each}")
 }
 
-// How many items and conditions are stored.
-fn counts(list: Manual) -> (Int, Int) { (list.item_count(), list.condition_count()) }
-
-fn expect_unchanged(list: Manual, before: Manual) {
-  expect list.options == before.options and list.range() == before.range()
-  expect list.entries() == before.entries() and counts(list) == counts(before)
-}
-
 test "at first every edition is offered" {
-  list = manual()
+  list = five_steps()
   expect list.range() == list.options.always()
 }
 
 test "the shortest and longest are among the offered editions" {
-  list = one_region()
+  list = five_steps_by_region()
   expect offered(list) == ["[eu]", "[us]", "[uk]", "[eu, pro]", "[us, pro]", "[uk, pro]"]
   expect list.shortest() == EditionSize { configuration: at(list, "uk"), size: 2 }
   expect list.longest() == EditionSize { configuration: at(list, "eu pro"), size: 4 }
 }
 
 test "if every edition is empty, the first that's offered is the shortest and the longest" {
-  var list = VariantList<Text>.new(manual().options)
+  var list = empty_manual("eu us uk pro")
   withdraw(edit list, "not us")
   expect list.shortest() == EditionSize { configuration: at(list, "us"), size: 0 }
   expect list.longest() == list.shortest()
 }
 
 test "an edition that isn't offered reads and translates as an empty list" {
-  list = one_region()
+  list = five_steps_by_region()
   (eu, both) = (at(list, "eu"), at(list, "eu us"))
   expect list.size(both) == 0 and list.edition(both).is_empty()
   expect list.get(both, 0) is none and list.condition_at(both, 0) is none
@@ -83,51 +65,51 @@ test "an edition that isn't offered reads and translates as an empty list" {
 }
 
 test "an edit through an edition that isn't offered is refused, whatever its position" {
-  var list = one_region()
+  var list = five_steps_by_region()
   (edition, position) = (at(list, "eu us"), each(-1, 0, 9))
   expect list.insert(edition, position, "New", :everywhere) fails NotOffered { edition }
   expect list.remove(edition, position, :everywhere) fails NotOffered { edition }
   expect list.replace(edition, position, "New", :everywhere) fails NotOffered { edition }
   expect list.move(edition, position, position, :everywhere) fails NotOffered { edition }
-  expect_unchanged(list, one_region())
+  expect_unchanged(list, five_steps_by_region())
 }
 
 test "appends and scopes reach only offered editions" {
-  var list = one_region()
+  var list = five_steps_by_region()
   append(edit list, "Both", "eu and us")
   expect list.item_count() == 5
 
   list.insert(at(list, "uk"), 0, "Read this", :everywhere)
   expect list.condition_at(at(list, "uk"), 0) == list.range()
-  expect list.size(at(list, "eu us")) == 0 and counts(list) == (6, 4)
+  expect list.size(at(list, "eu us")) == 0 and counts(list) == (6, 6, 4)
 }
 
 test "only an offered edition can block a move, or keep an item stored" {
-  var list = manual()
+  var list = five_steps()
   expect list.move(at(list, "eu pro"), 1, 2, :only_here) fails OrderConflict { .. }
 
   withdraw(edit list, not_one_region)
   list.move(at(list, "eu pro"), 1, 2, :only_here)
   expect reads(list, "eu pro") == "Unpack, Calibrate, CE, Plug in"
   for other in ["eu", "us", "uk", "us pro", "uk pro"] {
-    expect reads(list, other) == reads(manual(), other)
+    expect reads(list, other) == reads(five_steps(), other)
   }
 
-  list.remove(at(list, "eu"), 1, :here_and(list.options.condition("eu and not us and not uk")))
-  expect counts(list) == (4, 3)
+  list.remove(at(list, "eu"), 1, here_and(list, "eu and not us and not uk"))
+  expect counts(list) == (4, 4, 3)
 }
 
 test "a withdrawal drops what only its editions had, and merges conditions that now agree" {
-  var list = manual()
+  var list = five_steps()
   append(edit list, "Both", "eu and us")
   append(edit list, "Recycle", "not us and not uk")
-  expect counts(list) == (7, 6)
+  expect counts(list) == (7, 7, 6)
   withdraw(edit list, not_one_region)
-  expect counts(list) == (6, 4)
+  expect counts(list) == (6, 6, 4)
 }
 
 test "a description leaves out the range, and names options that are on" {
-  var list = manual()
+  var list = five_steps()
   append(edit list, "Both", "eu and us")
   append(edit list, "Recycle", "not us and not uk")
   withdraw(edit list, not_one_region)
@@ -140,9 +122,9 @@ test "a description leaves out the range, and names options that are on" {
 }
 
 test "editions may be withdrawn again, but not the last of them" {
-  var list = one_region()
+  var list = five_steps_by_region()
   withdraw(edit list, each(not_one_region, "never"))
-  expect_unchanged(list, one_region())
+  expect_unchanged(list, five_steps_by_region())
 
   withdraw(edit list, "uk")
   before = copy list
@@ -151,7 +133,7 @@ test "editions may be withdrawn again, but not the last of them" {
 }
 
 test "an edition that's offered again is a copy of its model, and nothing of its own comes back" {
-  var list = one_region()
+  var list = five_steps_by_region()
   list.replace(at(list, "uk"), 1, "BS plug", :here_and(list.options.on("uk")))
   expect list.entries().size == 6
   withdraw(edit list, "uk")
@@ -163,21 +145,21 @@ test "an edition that's offered again is a copy of its model, and nothing of its
 }
 
 test "an offer skips editions that are offered, or whose models aren't" {
-  var list = one_region()
+  var list = five_steps_by_region()
   expect offer(edit list, "always", []) == 0
   expect offer(edit list, "always", ["pro"]) == 0
   expect offer(edit list, "eu and not us and not uk", ["eu", "us"]) == 0
-  expect_unchanged(list, one_region())
+  expect_unchanged(list, five_steps_by_region())
 }
 
 test "naming an option twice in an offer is the same as naming it once" {
-  var list = one_region()
+  var list = five_steps_by_region()
   expect offer(edit list, "eu and us", ["us", "us"]) == 2
   expect reads(list, "eu us") == "Unpack, CE, Plug in"
 }
 
 test "an offer with an unknown name changes nothing" {
-  var list = one_region()
+  var list = five_steps_by_region()
   withdraw(edit list, "uk")
   before = copy list
   expect list.offer(list.options.on("uk"), ["tall"]) fails :unknown("tall")
@@ -186,15 +168,15 @@ test "an offer with an unknown name changes nothing" {
 }
 
 test "a new option doubles each offered edition" {
-  var list = one_region()
+  var list = five_steps_by_region()
   list.add_option("ca")
   expect list.options == Options.new(["eu", "us", "uk", "pro", "ca"])
-  expect offered(list).size == 12 and counts(list) == (5, 4)
+  expect offered(list).size == 12 and counts(list) == (5, 5, 4)
   expect reads(list, each("us", "us ca")) == "Unpack, FCC, Plug in"
 }
 
 test "a new region starts as a copy of an old one, and can then differ" {
-  var list = one_region()
+  var list = five_steps_by_region()
   list.add_option("ca")
   withdraw(edit list, "ca")
   expect offer(edit list, "ca and not us", ["us", "ca"]) == 2
@@ -208,7 +190,7 @@ test "a new region starts as a copy of an old one, and can then differ" {
 }
 
 test "a repeated, bad or seventeenth name changes nothing" {
-  var list = one_region()
+  var list = five_steps_by_region()
   withdraw(edit list, "uk")
   before = copy list
   expect list.add_option("eu") fails :repeated("eu")
@@ -223,36 +205,36 @@ test "a repeated, bad or seventeenth name changes nothing" {
 }
 
 test "retiring an option keeps the editions that had it off" {
-  var list = one_region()
+  var list = five_steps_by_region()
   list.retire_option("pro", :keep_off)
   expect list.options == Options.new(["eu", "us", "uk"])
-  expect offered(list) == ["[eu]", "[us]", "[uk]"] and counts(list) == (4, 3)
+  expect offered(list) == ["[eu]", "[us]", "[uk]"] and counts(list) == (4, 4, 3)
   expect reads(list, "uk") == "Unpack, Plug in"
 }
 
 test "retiring an option keeps the editions that had it on" {
-  var list = one_region()
+  var list = five_steps_by_region()
   list.retire_option("pro", :keep_on)
-  expect offered(list) == ["[eu]", "[us]", "[uk]"] and counts(list) == (5, 3)
+  expect offered(list) == ["[eu]", "[us]", "[uk]"] and counts(list) == (5, 5, 3)
   expect reads(list, "uk") == "Unpack, Calibrate, Plug in"
 }
 
 test "the options after a retired one keep their order and their meanings" {
-  var list = one_region()
+  var list = five_steps_by_region()
   list.retire_option("eu", :keep_on)
   expect list.options == Options.new(["us", "uk", "pro"])
-  expect offered(list) == ["[]", "[pro]"] and counts(list) == (4, 2)
+  expect offered(list) == ["[]", "[pro]"] and counts(list) == (4, 4, 2)
   expect reads(list, "pro") == "Unpack, CE, Calibrate, Plug in"
 }
 
 test "every option can be retired, which leaves a plain list" {
-  var list = manual()
+  var list = five_steps()
   for name in ["us", "pro", "eu", "uk"] { list.retire_option(name, :keep_on) }
-  expect offered(list) == ["[]"] and counts(list) == (5, 1)
+  expect offered(list) == ["[]"] and counts(list) == (5, 5, 1)
 }
 
 test "retiring an unknown option, or keeping a setting that isn't offered, changes nothing" {
-  var list = one_region()
+  var list = five_steps_by_region()
   withdraw(edit list, "uk")
   before = copy list
   expect list.retire_option("uk", :keep_on) fails NoEditionLeft {}
@@ -271,6 +253,7 @@ test "the range can change even if the values can't be copied" {
 }
 
 test "a refusal says what was wrong" {
-  expect "{NotOffered { edition: at(manual(), "eu us") }}" == "the edition [eu, us] isn't offered"
+  expect "{NotOffered { edition: at(five_steps(), "eu us") }}"
+    == "the edition [eu, us] isn't offered"
   expect "{NoEditionLeft {}}" == "no edition would be left"
 }

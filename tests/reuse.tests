@@ -3,20 +3,11 @@ import variants {
   AlreadyPresent, NotOffered, Options, OutOfRange, ReuseConflict, Scope, VariantList,
 }
 import ./helpers { Voucher }
-import ./manual { Manual, append, at, manual, reads }
-
-fn here_and(list: Manual, condition: Str) -> Scope { :here_and(list.options.condition(condition)) }
+import ./manual {
+  Manual, append, at, counts, empty_manual, expect_unchanged, here_and, manual, reads,
+}
 
 fn stored(list: Manual) -> Text { list.entries().map(entry => entry.value).join(", ") }
-
-// How many items, entries and conditions are stored.
-fn counts(list: Manual) -> (Int, Int, Int) {
-  (list.item_count(), list.entries().size, list.condition_count())
-}
-
-fn expect_unchanged(list: Manual, before: Manual) {
-  expect list.entries() == before.entries() and counts(list) == counts(before)
-}
 
 test "a removed item comes back as the same item, so a correction reaches it" {
   var list = manual()
@@ -95,7 +86,7 @@ test "a position that's far out of range is refused" {
 
 // [uk] reads A, B, and [us] has two items between those. CE is stored at `index`, for [eu] alone.
 fn with_hidden_items(index: Size) -> Manual {
-  var list = VariantList<Text>.new(Options.new(["eu", "us", "uk"]))
+  var list = empty_manual("eu us uk")
   var steps: List<(Str, Str)> = [("A", "uk"), ("x", "us"), ("y", "us"), ("B", "uk")]
   steps.insert(index, ("CE", "eu"))
   for (value, region) in steps { list.append(value, at(list, region).exactly()) }
