@@ -3,7 +3,7 @@
 
 pub module
 
-part range, reuse, proofs/range, proofs/reuse, proofs/variants
+part range, reuse, scope, proofs/range, proofs/reuse, proofs/variants
 
 import scan
 import ./carrier { Carrier }
@@ -17,9 +17,6 @@ pub type OptionError = conditions.OptionError
 pub type Configuration = conditions.Configuration
 pub type Condition = conditions.Condition
 pub type ParseError = scan.ParseError
-
-// The editions that an edit should reach. "Here" is the one that it's made through.
-pub type Scope = only_here | here_and(Condition) | everywhere
 
 // Where an item of one edition is in another. If it's missing, the number is where it would go.
 pub type Place = at(Size) | missing(Size)
@@ -609,26 +606,6 @@ fn passed_by<T: Owned>(items: [Item<T>], start: Size, end: Size) -> [Item<T>] {
   if start < end { items[start + 1..end + 1] } else { items[end..start] }
 }
 
-fn Scope.suits(self, options: Options) -> Bool {
-  if self is :here_and(condition) { condition.options == options } else { true }
-}
-
-fn Scope.editions(self, through: Configuration) -> Frozen<EditionSet> {
-  require @suits(through.options)
-  claim every edition: Size { result.has(edition) == @reaches(through, edition) }
-  claim every edition: Size {
-    if result.has(edition) { edition < through.options.configuration_count() }
-  }
-
-  claim result.has(through.number)
-
-  match self {
-    :only_here => through.exactly().editions
-    :here_and(condition) => through.exactly().or_else(condition).editions
-    :everywhere => through.options.always().editions
-  }
-}
-
 fn VariantList.item_index(self, through: Configuration, position: Int) -> Size fails OutOfRange {
   require through.options == @options
   claim succeeds == (0 <= position < @values(through.number).size)
@@ -772,15 +749,6 @@ pub spec fn VariantList.would_reorder(
 ) -> Bool {
   @is_shared(through, position, other)
     and @destination(through, position, target, other) != @landing(through, position, other)
-}
-
-// Whether an edition is in scope, for an edit that is made through this configuration.
-pub spec fn Scope.reaches(self, through: Configuration, edition: Size) -> Bool {
-  match self {
-    :only_here => edition == through.number
-    :here_and(condition) => edition == through.number or condition.editions.has(edition)
-    :everywhere => edition < through.options.configuration_count()
-  }
 }
 
 spec fn inserted<T: Exact>(values: [T], position: Int, value: T) -> [T] {
