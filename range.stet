@@ -263,10 +263,6 @@ fn VariantList.offered_among(self, editions: Frozen<EditionSet>) -> Frozen<Editi
   if @withdrawn.is_empty() { editions } else { Frozen.of(editions.difference(@withdrawn)) }
 }
 
-fn VariantList.check_offered(self, through: Configuration) fails NotOffered {
-  if @withdrawn.has(through.number) { fail NotOffered { edition: through } }
-}
-
 pub spec fn VariantList.offers(self, edition: Int) -> Bool {
   0 <= edition < @options.configuration_count() and not @withdrawn.has(edition)
 }

@@ -3,7 +3,7 @@
 
 pub module
 
-part move, range, reuse, scope, proofs/range, proofs/reuse, proofs/variants
+part edits, move, range, reuse, scope, proofs/range, proofs/reuse, proofs/variants
 
 import scan
 import ./carrier { Carrier }
@@ -34,13 +34,6 @@ OutOfRange is Shown {
   fn text(self) -> Text {
     "position {@position} is out of range in an edition of size {@size}"
   }
-}
-
-// An edit through this edition, which isn't in the list's range.
-pub data NotOffered { edition: Configuration }
-
-NotOffered is Shown {
-  fn text(self) -> Text { "the edition {@edition} isn't offered" }
 }
 
 // The items of all the editions are kept in one order, and an edition is those that it has. So no
@@ -76,30 +69,6 @@ pub fn VariantList.new(options: Options) -> VariantList<T> {
   claim every edition in 0..options.configuration_count() { result.offers(edition) }
 
   VariantList { options, withdrawn: EditionSet.empty(), items: [], pool: Pool.new() }
-}
-
-// Adds an item at the end of every offered edition that meets the condition. If none does, it's
-// dropped.
-pub fn VariantList.append(edit self, take value: T, condition: Condition) {
-  require condition.options == @options
-  claim @has_range_of(old self)
-  claim every edition: Size {
-    identical(
-      @values(edition),
-      (old self).values(edition) + if @picks(condition, edition) { [old value] } else { [] },
-    )
-  }
-
-  spec is_stored = any edition: Size { (old self).picks(condition, edition) }
-  claim every edition: Size {
-    @presence(edition)
-      == (old self).presence(edition) + if is_stored { [@picks(condition, edition)] } else { [] }
-  }
-
-  editions = @offered_among(condition.editions)
-  if editions.is_empty() { return }
-  item = Item.new(value, editions, edit @pool)
-  @items.push(item)
 }
 
 // Returns the ordinary list that a configuration sees.
@@ -301,196 +270,6 @@ pub fn VariantList.translate_gap(
   claim if succeeds { result == @landing(through, position, other.number) }
 
   count_in(@items[..@gap_index(through, position)], other.number)
-}
-
-// Inserts an item at a position, which may be the end, of one edition. Every offered edition in
-// scope gets it at the position that `translate_gap` gives.
-pub fn VariantList.insert(
-  edit self,
-  through: Configuration,
-  position: Int,
-  take value: T,
-  scope: Scope,
-) fails NotOffered | OutOfRange {
-  require through.options == @options, scope.suits(@options)
-  claim (fails NotOffered) == not (old self).offers(through.number)
-  claim if fails NotOffered { edition } { edition == through }
-  claim succeeds
-    == (@offers(through.number) and 0 <= position <= (old self).values(through.number).size)
-  claim if fails OutOfRange { position: refused, size } {
-    refused == position and size == (old self).values(through.number).size
-  }
-
-  claim @has_range_of(old self) and if fails { identical(self, old self) }
-  claim every edition: Size {
-    if not scope.reaches(through, edition) {
-      identical(@values(edition), (old self).values(edition))
-    }
-  }
-
-  claim if succeeds {
-    identical(
-      @values(through.number),
-      inserted((old self).values(through.number), position, old value),
-    )
-  }
-
-  claim if succeeds {
-    every edition: Size {
-      if scope.reaches(through, edition) and @offers(edition) {
-        identical(
-          @values(edition),
-          inserted(
-            (old self).values(edition),
-            (old self).landing(through, position, edition),
-            old value,
-          ),
-        )
-      }
-    }
-  }
-
-  claim if succeeds {
-    every edition: Size {
-      @presence(edition) == inserted(
-        (old self).presence(edition),
-        (old self).slot(through, position),
-        scope.reaches(through, edition) and @offers(edition),
-      )
-    }
-  }
-
-  @check_offered(through)
-  index = @gap_index(through, position)
-  editions = @offered_among(scope.editions(through))
-  item = Item.new(value, editions, edit @pool)
-  proof inserting_an_item(@items, index, item)
-  @items.insert(index, item)
-}
-
-// Removes the item at a position of one edition from every edition in scope. Once no edition has
-// it, it's gone from the list.
-pub fn VariantList.remove(edit self, through: Configuration, position: Int, scope: Scope)
-    fails NotOffered | OutOfRange {
-  require through.options == @options, scope.suits(@options)
-  claim (fails NotOffered) == not (old self).offers(through.number)
-  claim if fails NotOffered { edition } { edition == through }
-  claim succeeds
-    == (@offers(through.number) and 0 <= position < (old self).values(through.number).size)
-  claim if fails OutOfRange { position: refused, size } {
-    refused == position and size == (old self).values(through.number).size
-  }
-
-  claim @has_range_of(old self) and if fails { identical(self, old self) }
-  claim every edition: Size {
-    if not scope.reaches(through, edition) {
-      identical(@values(edition), (old self).values(edition))
-    }
-  }
-
-  claim if succeeds {
-    identical(@values(through.number), (old self).values(through.number).without(position))
-  }
-
-  claim if succeeds {
-    every edition: Size {
-      if scope.reaches(through, edition) {
-        identical(
-          @values(edition),
-          if (old self).is_shared(through, position, edition) {
-            (old self).values(edition).without((old self).landing(through, position, edition))
-          } else {
-            (old self).values(edition)
-          },
-        )
-      }
-    }
-  }
-
-  spec slot = (old self).slot(through, position)
-  spec is_gone = every edition: Size {
-    if (old self).is_shared(through, position, edition) { scope.reaches(through, edition) }
-  }
-
-  claim if succeeds and is_gone {
-    every edition: Size {
-      @presence(edition) == (old self).presence(edition).without(slot)
-    }
-  }
-
-  claim if succeeds and not is_gone {
-    every edition: Size {
-      @presence(edition) == (old self).presence(edition).with_item_at(
-        slot,
-        (old self).is_shared(through, position, edition) and not scope.reaches(through, edition),
-      )
-    }
-  }
-
-  @check_offered(through)
-  index = @item_index(through, position)
-  proof splitting_at_an_item(@items, index)
-  _ = @items[index].remove_from(scope.editions(through), edit @pool)
-  proof splitting_at_an_item(@items, index)
-  proof some_edition_has(@items[index])
-  if @items[index].versions.is_empty() { _ = @items.remove(index) }
-}
-
-// Gives the item at a position of one edition a new value, in every edition in scope that has it.
-// It's still the same item as in the other editions, so positions translate between the two.
-pub fn VariantList.replace(
-  edit self,
-  through: Configuration,
-  position: Int,
-  take value: T,
-  scope: Scope,
-) fails NotOffered | OutOfRange {
-  require through.options == @options, scope.suits(@options)
-  claim (fails NotOffered) == not (old self).offers(through.number)
-  claim if fails NotOffered { edition } { edition == through }
-  claim succeeds
-    == (@offers(through.number) and 0 <= position < (old self).values(through.number).size)
-  claim if fails OutOfRange { position: refused, size } {
-    refused == position and size == (old self).values(through.number).size
-  }
-
-  claim @has_range_of(old self) and if fails { identical(self, old self) }
-  claim every edition: Size {
-    if not scope.reaches(through, edition) {
-      identical(@values(edition), (old self).values(edition))
-    }
-  }
-
-  claim if succeeds {
-    identical(
-      @values(through.number),
-      (old self).values(through.number).with_item_at(position, old value),
-    )
-  }
-
-  claim if succeeds {
-    every edition: Size {
-      if scope.reaches(through, edition) {
-        identical(
-          @values(edition),
-          if (old self).is_shared(through, position, edition) {
-            (old self).values(edition)
-              .with_item_at((old self).landing(through, position, edition), old value)
-          } else {
-            (old self).values(edition)
-          },
-        )
-      }
-    }
-  }
-
-  claim every edition: Size { @presence(edition) == (old self).presence(edition) }
-
-  @check_offered(through)
-  index = @item_index(through, position)
-  proof splitting_at_an_item(@items, index)
-  @items[index].replace_in(scope.editions(through), value, edit @pool)
-  proof splitting_at_an_item(@items, index)
 }
 
 fn VariantList.item_index(self, through: Configuration, position: Int) -> Size fails OutOfRange {
