@@ -263,10 +263,6 @@ fn VariantList.offered_among(self, editions: Frozen<EditionSet>) -> Frozen<Editi
   if @withdrawn.is_empty() { editions } else { Frozen.of(editions.difference(@withdrawn)) }
 }
 
-pub spec fn VariantList.offers(self, edition: Int) -> Bool {
-  0 <= edition < @options.configuration_count() and not @withdrawn.has(edition)
-}
-
 pub spec fn VariantList.picks(self, condition: Condition, edition: Size) -> Bool {
   @offers(edition) and condition.editions.has(edition)
 }
@@ -288,10 +284,6 @@ pub spec fn VariantList.new_below(
   end: Size,
 ) -> Int {
   range_list(0, end).sum(edition => Int(@would_offer(condition, switched, edition)))
-}
-
-pub spec fn VariantList.has_range_of(self, other: VariantList<T>) -> Bool {
-  @options == other.options and @withdrawn == other.withdrawn
 }
 
 // Whether each offered edition has the values that its origin had, and any two of them share and
