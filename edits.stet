@@ -96,11 +96,11 @@ pub fn VariantList.insert(
   }
 
   @check_offered(through)
-  index = @gap_index(through, position)
+  slot = @gap_slot(through, position)
   editions = @offered_among(scope.editions(through))
   item = Item.new(value, editions, edit @pool)
-  proof inserting_an_item(@items, index, item)
-  @items.insert(index, item)
+  proof inserting_an_item(@items, slot, item)
+  @items.insert(slot, item)
 }
 
 // Removes the item at a position of one edition from every edition in scope. Once no edition has
@@ -142,33 +142,33 @@ pub fn VariantList.remove(edit self, through: Configuration, position: Int, scop
     }
   }
 
-  spec slot = (old self).slot(through, position)
+  spec old_slot = (old self).slot(through, position)
   spec is_gone = every edition: Size {
     if (old self).is_shared(through, position, edition) { scope.reaches(through, edition) }
   }
 
   claim if succeeds and is_gone {
     every edition: Size {
-      @presence(edition) == (old self).presence(edition).without(slot)
+      @presence(edition) == (old self).presence(edition).without(old_slot)
     }
   }
 
   claim if succeeds and not is_gone {
     every edition: Size {
       @presence(edition) == (old self).presence(edition).with_item_at(
-        slot,
+        old_slot,
         (old self).is_shared(through, position, edition) and not scope.reaches(through, edition),
       )
     }
   }
 
   @check_offered(through)
-  index = @item_index(through, position)
-  proof splitting_at_an_item(@items, index)
-  _ = @items[index].remove_from(scope.editions(through), edit @pool)
-  proof splitting_at_an_item(@items, index)
-  proof some_edition_has(@items[index])
-  if @items[index].versions.is_empty() { _ = @items.remove(index) }
+  slot = @item_slot(through, position)
+  proof splitting_at_an_item(@items, slot)
+  _ = @items[slot].remove_from(scope.editions(through), edit @pool)
+  proof splitting_at_an_item(@items, slot)
+  proof some_edition_has(@items[slot])
+  if @items[slot].versions.is_empty() { _ = @items.remove(slot) }
 }
 
 // Gives the item at a position of one edition a new value, in every edition in scope that has it.
@@ -222,8 +222,8 @@ pub fn VariantList.replace(
   claim every edition: Size { @presence(edition) == (old self).presence(edition) }
 
   @check_offered(through)
-  index = @item_index(through, position)
-  proof splitting_at_an_item(@items, index)
-  @items[index].replace_in(scope.editions(through), value, edit @pool)
-  proof splitting_at_an_item(@items, index)
+  slot = @item_slot(through, position)
+  proof splitting_at_an_item(@items, slot)
+  @items[slot].replace_in(scope.editions(through), value, edit @pool)
+  proof splitting_at_an_item(@items, slot)
 }

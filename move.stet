@@ -70,7 +70,7 @@ pub fn VariantList.move(edit self, through: Configuration, position: Int, target
   }
 
   @check_offered(through)
-  (start, end) = (@item_index(through, position), @item_index(through, target))
+  (start, end) = (@item_slot(through, position), @item_slot(through, target))
   out_of_scope = @items[start].editions().difference(scope.editions(through))
   for item in passed_by(@items, start, end) {
     if item.find_edition(out_of_scope) is some(number) {

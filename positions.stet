@@ -36,9 +36,9 @@ pub fn VariantList.translate(
     }
   }
 
-  index = @item_index(through, position)
-  there = count_in(@items[..index], other.number)
-  if @items[index].is_in(other.number) { :at(there) } else { :missing(there) }
+  slot = @item_slot(through, position)
+  there = count_in(@items[..slot], other.number)
+  if @items[slot].is_in(other.number) { :at(there) } else { :missing(there) }
 }
 
 // Translates a place between items, such as a cursor, which may also be at the end. The gap before
@@ -57,22 +57,25 @@ pub fn VariantList.translate_gap(
 
   claim if succeeds { result == @landing(through, position, other.number) }
 
-  count_in(@items[..@gap_index(through, position)], other.number)
+  count_in(@items[..@gap_slot(through, position)], other.number)
 }
 
-fn VariantList.item_index(self, through: Configuration, position: Int) -> Size fails OutOfRange {
+// Returns the slot of the item at a position, or refuses the position.
+fn VariantList.item_slot(self, through: Configuration, position: Int) -> Size fails OutOfRange {
   require through.options == @options
   claim succeeds == (0 <= position < @values(through.number).size)
   claim if fails OutOfRange { position: refused, size } {
     refused == position and size == @values(through.number).size
   }
 
-  claim if succeeds { index_of(@items, through.number, position) == result }
+  claim if succeeds { find_slot(@items, through.number, position) == result }
 
-  index_of(@items, through.number, position) else fail OutOfRange { position, size: @size(through) }
+  find_slot(@items, through.number, position)
+    else fail OutOfRange { position, size: @size(through) }
 }
 
-fn VariantList.gap_index(self, through: Configuration, position: Int) -> Size fails OutOfRange {
+// Returns the slot that an item would get if it were inserted in an edition's gap.
+fn VariantList.gap_slot(self, through: Configuration, position: Int) -> Size fails OutOfRange {
   require through.options == @options
   claim succeeds == (0 <= position <= @values(through.number).size)
   claim if fails OutOfRange { position: refused, size } {
@@ -81,37 +84,38 @@ fn VariantList.gap_index(self, through: Configuration, position: Int) -> Size fa
 
   claim if succeeds {
     result <= @items.size
-      and result == (index_of(@items, through.number, position) else @items.size)
+      and result == (find_slot(@items, through.number, position) else @items.size)
   }
 
-  if position == @size(through) { @items.size } else { @item_index(through, position) }
+  if position == @size(through) { @items.size } else { @item_slot(through, position) }
 }
 
-// Returns where in `items` the item at an edition's position is.
-fn index_of<T: Owned>(items: [Item<T>], edition: Size, position: Int) -> Size? {
+// Returns the slot of the item that's at an edition's position.
+fn find_slot<T: Owned>(items: [Item<T>], edition: Size, position: Int) -> Size? {
   claim (result is not none) == (0 <= position < shown(items, edition).size)
-  claim if result is some(index) {
-    index < items.size
-      and items[index].is_in(edition)
-      and shown(items[..index], edition).size == position
+  claim if result is some(slot) {
+    slot < items.size
+      and items[slot].is_in(edition)
+      and shown(items[..slot], edition).size == position
   }
 
   var passed = 0
-  for index, item in items {
-    invariant passed == shown(items[..index], edition).size
+  for slot, item in items {
+    invariant passed == shown(items[..slot], edition).size
 
     // The loop never runs past the position.
     invariant position < 0 or passed <= position
 
-    proof splitting_at_an_item(items, index)
+    proof splitting_at_an_item(items, slot)
     if not item.is_in(edition) { continue }
-    if passed == position { return index }
+    if passed == position { return slot }
     passed += 1
   }
 
   none
 }
 
+// Returns how many of these items an edition has. For those before a slot, that's its position.
 fn count_in<T: Owned>(items: [Item<T>], edition: Size) -> Size {
   claim result == shown(items, edition).size
 

@@ -227,9 +227,9 @@ fn VariantList.change_range(edit self, take options: Options, origins: [Size?]) 
 
   var carrier = Carrier.new(copy origins), items = List<Item<T>>(), pool = Pool.new()
   range = carrier.carry(@range().editions)
-  for at, item in take @items.take() {
+  for slot, item in take @items.take() {
     // The items that are done are already as the whole list should end up.
-    invariant are_copies((old @items)[..at], items, origins)
+    invariant are_copies((old @items)[..slot], items, origins)
     invariant every kept in items { kept.versions.size > 0 }
     invariant every kept in items {
       every edition: Size {
@@ -244,7 +244,7 @@ fn VariantList.change_range(edit self, take options: Options, origins: [Size?]) 
     invariant every edition: Size { pool.uses_in(edition) == shown(items, edition).size }
 
     carried = item.carried_over(edit carrier, edit pool)
-    proof copying_one_more(old @items, at, items, carried, origins)
+    proof copying_one_more(old @items, slot, items, carried, origins)
     if not carried.versions.is_empty() { items.push(carried) }
   }
 

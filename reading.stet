@@ -2,7 +2,8 @@
 
 part of variants
 
-// One value of an item, and where it's shown. `item` counts the items of all editions, in order.
+// One value of an item, and where it's shown. `item` is the item's slot, which counts the items of
+// all editions, in order.
 pub data Entry<T: Owned> { item: Size, condition: Condition, value: T }
 
 // An edition, and how many items it has.
@@ -35,7 +36,7 @@ pub fn VariantList.get(self, through: Configuration, position: Int) -> read T? {
   claim (result is not none) == (0 <= position < @values(through.number).size)
   claim if result is some(value) { identical(value, @values(through.number)[position]) }
 
-  @items[try index_of(@items, through.number, position)].value_in(through.number)
+  @items[try find_slot(@items, through.number, position)].value_in(through.number)
 }
 
 // Returns the condition under which the item at this position is present, with any value.
@@ -48,7 +49,7 @@ pub fn VariantList.condition_at(self, through: Configuration, position: Int) -> 
     }
   }
 
-  item = @items[try index_of(@items, through.number, position)]
+  item = @items[try find_slot(@items, through.number, position)]
   @options.condition_of(Frozen.of(item.editions()))
 }
 
@@ -122,9 +123,9 @@ pub fn VariantList.entries<T: Owned + Copy>(self) -> List<Entry<T>> {
   claim every entry in result { @holds(entry) }
 
   var entries = List<Entry<T>>()
-  for index, item in @items {
+  for slot, item in @items {
     invariant every edition: Size {
-      identical(selected(entries, edition), shown(@items[..index], edition))
+      identical(selected(entries, edition), shown(@items[..slot], edition))
     }
 
     invariant every entry in entries { @holds(entry) }
@@ -133,12 +134,12 @@ pub fn VariantList.entries<T: Owned + Copy>(self) -> List<Entry<T>> {
       invariant every edition: Size {
         identical(
           selected(entries, edition),
-          shown(@items[..index], edition) + values_of(item.versions[..at], edition),
+          shown(@items[..slot], edition) + values_of(item.versions[..at], edition),
         )
       }
 
       condition = @options.condition_of(version.editions)
-      entry = Entry { item: index, condition, value: version.value }
+      entry = Entry { item: slot, condition, value: version.value }
       proof showing_a_version(item, at)
       proof selecting_one_more(entries, entry)
       entries.push(entry)

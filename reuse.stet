@@ -107,13 +107,13 @@ pub fn VariantList.reuse(
   }
 
   @check_offered(through)
-  start = @item_index(source, source_position)
-  gap = @gap_index(through, position)
+  start = @item_slot(source, source_position)
+  gap = @gap_slot(through, position)
   if @items[start].is_in(through.number) {
     fail AlreadyPresent { position: count_in(@items[..start], through.number) }
   }
 
-  end = nearest_index(@items, start, gap, through.number)
+  end = find_nearest_slot(@items, start, gap, through.number)
 
   // The position is at most the number of items, so it's a Size.
   proof showing_no_more(@items, through.number)
@@ -164,9 +164,9 @@ pub fn VariantList.reuse(
   }
 }
 
-// Returns the nearest index that the item at `start` can move to, so that an edition which lacks it
+// Returns the nearest slot that the item at `start` can move to, so that an edition which lacks it
 // would see it in the gap before `items[gap]`.
-fn nearest_index<T: Owned>(items: [Item<T>], start: Size, gap: Size, edition: Size) -> Size {
+fn find_nearest_slot<T: Owned>(items: [Item<T>], start: Size, gap: Size, edition: Size) -> Size {
   require start < items.size, gap <= items.size
   claim is_nearest(items, start, gap, edition, result) by {
     if start < gap { passing_hidden_items(items, edition, result + 1, gap) }

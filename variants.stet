@@ -1,5 +1,15 @@
 // One list with many editions. Each item is present only under certain settings of some yes-or-no
 // options, and the list is read and edited by position through any one configuration.
+//
+// The code and the claims have three words for a place:
+// - A *position* counts the items of one edition, from 0. It's what callers give and get.
+// - A *gap* lies between an edition's items. Gap n is directly before position n, and the last gap
+//   is at the edition's end.
+// - A *slot* counts all the stored items, from 0, whichever editions have them. So it indexes
+//   `items`. A gap's slot is that of the item after it, or `items.size` for the last gap.
+//
+// If A, P and B are stored, and an edition lacks P, then its B has position 1 and slot 2. Its gap 1
+// has slot 2 as well, so an insert there goes after the hidden P.
 
 pub module
 

@@ -6,13 +6,13 @@ part of variants
 // The values that an edition shows, in order.
 pub spec fn VariantList.values(self, edition: Size) -> [T] { shown(@items, edition) }
 
-// Whether an edition has each of the stored items. Values can't show that two editions have the
-// same item, so each edit also claims what it does to this.
+// Whether an edition has the item in each slot. Values can't show that two editions have the same
+// item, so each edit also claims what it does to this.
 pub spec fn VariantList.presence(self, edition: Size) -> [Bool] { present(@items, edition) }
 
-// How many stored items come before the one at this position, or before the end.
+// The slot of the item at this position, or the number of slots if the position has no item.
 pub spec fn VariantList.slot(self, through: Configuration, position: Int) -> Size {
-  index_of(@items, through.number, position) else @items.size
+  find_slot(@items, through.number, position) else @items.size
 }
 
 // Whether another edition also has the item that's at this position.
@@ -22,7 +22,7 @@ pub spec fn VariantList.is_shared(
   position: Int,
   other: Size,
 ) -> Bool {
-  index_of(@items, through.number, position) is some(index) and @items[index].is_in(other)
+  find_slot(@items, through.number, position) is some(slot) and @items[slot].is_in(other)
 }
 
 // How many of another edition's items come before the item at this position, or before the end.

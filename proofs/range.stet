@@ -4,21 +4,21 @@ part of variants
 
 proof fn copying_one_more<T: Owned>(
   before: [Item<T>],
-  at: Size,
+  slot: Size,
   after: [Item<T>],
   carried: Item<T>,
   origins: [Size?],
 ) {
-  require at < before.size, are_copies(before[..at], after, origins)
+  require slot < before.size, are_copies(before[..slot], after, origins)
   require every edition: Size {
     identical(
       carried.shown_in(edition),
-      if origin_of(origins, edition) is some(origin) { before[at].shown_in(origin) } else { [] },
+      if origin_of(origins, edition) is some(origin) { before[slot].shown_in(origin) } else { [] },
     )
   }
 
-  claim are_copies(before[..at + 1], after + [carried], origins)
-  claim if carried.versions.size == 0 { are_copies(before[..at + 1], after, origins) }
+  claim are_copies(before[..slot + 1], after + [carried], origins)
+  claim if carried.versions.size == 0 { are_copies(before[..slot + 1], after, origins) }
 }
 
 proof fn offering_one_more<T: Owned>(

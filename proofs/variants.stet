@@ -5,78 +5,75 @@
 
 part of variants
 
-proof fn inserting_an_item<T: Owned>(items: [Item<T>], index: Size, item: Item<T>) {
-  require index <= items.size
+proof fn inserting_an_item<T: Owned>(items: [Item<T>], slot: Size, item: Item<T>) {
+  require slot <= items.size
   claim every edition: Size {
     identical(
-      shown(items[..index] + [item] + items[index..], edition),
-      shown(items[..index], edition) + item.shown_in(edition) + shown(items[index..], edition),
+      shown(items[..slot] + [item] + items[slot..], edition),
+      shown(items[..slot], edition) + item.shown_in(edition) + shown(items[slot..], edition),
     )
   }
 
   claim every edition: Size {
-    identical(
-      shown(items, edition),
-      shown(items[..index], edition) + shown(items[index..], edition),
-    )
+    identical(shown(items, edition), shown(items[..slot], edition) + shown(items[slot..], edition))
   }
 }
 
-proof fn splitting_at_an_item<T: Owned>(items: [Item<T>], index: Size) {
-  require index < items.size
+proof fn splitting_at_an_item<T: Owned>(items: [Item<T>], slot: Size) {
+  require slot < items.size
   claim every edition: Size {
     identical(
       shown(items, edition),
-      shown(items[..index], edition)
-        + items[index].shown_in(edition)
-        + shown(items[index + 1..], edition),
+      shown(items[..slot], edition)
+        + items[slot].shown_in(edition)
+        + shown(items[slot + 1..], edition),
     )
   }
 
   claim every edition: Size {
     identical(
-      shown(items.without(index), edition),
-      shown(items[..index], edition) + shown(items[index + 1..], edition),
+      shown(items.without(slot), edition),
+      shown(items[..slot], edition) + shown(items[slot + 1..], edition),
     )
   }
 }
 
 // In an edition that has the item, taking it out is an ordinary list's removal.
-proof fn removing_seen<T: Owned>(items: [Item<T>], index: Size, edition: Size) {
-  require index < items.size
+proof fn removing_seen<T: Owned>(items: [Item<T>], slot: Size, edition: Size) {
+  require slot < items.size
 
   spec values = shown(items, edition)
-  spec position = shown(items[..index], edition).size
-  claim if items[index].is_in(edition) {
+  spec position = shown(items[..slot], edition).size
+  claim if items[slot].is_in(edition) {
     position < values.size
-      and identical(items[index].shown_in(edition), [values[position]])
-      and identical(shown(items.without(index), edition), values.without(position))
+      and identical(items[slot].shown_in(edition), [values[position]])
+      and identical(shown(items.without(slot), edition), values.without(position))
   } else {
-    identical(shown(items.without(index), edition), values)
+    identical(shown(items.without(slot), edition), values)
   }
 }
 
 // In an edition that has the item, putting it in is an ordinary list's insert.
-proof fn inserting_seen<T: Owned>(items: [Item<T>], index: Size, item: Item<T>, edition: Size) {
-  require index <= items.size
+proof fn inserting_seen<T: Owned>(items: [Item<T>], slot: Size, item: Item<T>, edition: Size) {
+  require slot <= items.size
 
   spec values = shown(items, edition)
   claim identical(
-    shown(inserted(items, index, item), edition),
+    shown(inserted(items, slot, item), edition),
     if item.is_in(edition) {
-      inserted(values, shown(items[..index], edition).size, item.shown_in(edition)[0])
+      inserted(values, shown(items[..slot], edition).size, item.shown_in(edition)[0])
     } else {
       values
     },
   )
 
-  inserting_an_item(items, index, item)
+  inserting_an_item(items, slot, item)
 }
 
-proof fn showing_one_more<T: Owned>(items: [Item<T>], index: Size, edition: Size) {
-  require index < items.size
-  claim shown(items[..index + 1], edition).size
-    == shown(items[..index], edition).size + Int(items[index].is_in(edition))
+proof fn showing_one_more<T: Owned>(items: [Item<T>], slot: Size, edition: Size) {
+  require slot < items.size
+  claim shown(items[..slot + 1], edition).size
+    == shown(items[..slot], edition).size + Int(items[slot].is_in(edition))
 }
 
 proof fn counting_what_is_shown<T: Owned>(items: [Item<T>], end: Size, edition: Size) {
@@ -225,8 +222,8 @@ proof fn moving_seen<T: Owned>(
   end: Size,
   edition: Size,
 ) {
-  require index_of(list.items, through.number, position) == start
-  require index_of(list.items, through.number, target) == end
+  require find_slot(list.items, through.number, position) == start
+  require find_slot(list.items, through.number, target) == end
   require identical(after, inserted(list.items.without(start), end, list.items[start]))
   claim identical(shown(after, edition), list.values_after_move(through, position, target, edition))
 
@@ -256,8 +253,8 @@ proof fn passing_reorders<T: Owned>(
   end: Size,
   edition: Size,
 ) {
-  require index_of(list.items, through.number, position) == start
-  require index_of(list.items, through.number, target) == end
+  require find_slot(list.items, through.number, position) == start
+  require find_slot(list.items, through.number, target) == end
   claim list.would_reorder(through, position, target, edition)
     == (list.items[start].is_in(edition)
       and any item in passed_by(list.items, start, end) { item.is_in(edition) })
@@ -283,11 +280,11 @@ internal proof fn landing_on_an_item<T: Owned>(
   }
 
   if list.is_shared(through, position, other.number) {
-    spec index = list.slot(through, position)
-    splitting_at_an_item(list.items, index)
-    showing_no_more(list.items[..index], other.number)
+    spec slot = list.slot(through, position)
+    splitting_at_an_item(list.items, slot)
+    showing_no_more(list.items[..slot], other.number)
     spec found = list.slot(other, list.landing(through, position, other.number))
-    keeping_order(list.items, other.number, found, index)
+    keeping_order(list.items, other.number, found, slot)
   }
 }
 
