@@ -71,48 +71,10 @@ pub fn VariantList.move(edit self, through: Configuration, position: Int, target
 
   @check_offered(through)
   (start, end) = (@item_slot(through, position), @item_slot(through, target))
+  proof moving_is_relocating(self, through, position, target, start, end)
   out_of_scope = @items[start].editions().difference(scope.editions(through))
-  for item in passed_by(@items, start, end) {
-    if item.find_edition(out_of_scope) is some(number) {
-      proof passing_reorders(self, through, position, target, start, end, number)
-      fail OrderConflict { edition: @options.numbered(number) }
-    }
-  }
-
-  prove every edition: Size {
-    if @would_reorder(through, position, target, edition) { scope.reaches(through, edition) }
-  } by {
-    passing_reorders(self, through, position, target, start, end, edition)
-  }
-
-  proof splitting_at_an_item(@items, start)
-  item = @items.remove(start)
-  proof inserting_an_item(@items, end, item)
-  @items.insert(end, item)
-  proof relocating_an_item(old @items, @items, start, end, (old @items)[start])
-  prove every edition: Size {
-    shown(@items, edition).size == shown(old @items, edition).size
-  }
-
-  prove every edition: Size {
-    identical(@values(edition), (old self).values_after_move(through, position, target, edition))
-  } by {
-    moving_seen(old self, @items, through, position, target, start, end, edition)
-  }
-
-  prove every edition: Size {
-    if not scope.reaches(through, edition) {
-      identical(@values(edition), (old self).values(edition))
-    }
-  } by {
-    moving_unseen(old @items, @items, start, end, edition)
-  }
-}
-
-fn passed_by<T: Owned>(items: [Item<T>], start: Size, end: Size) -> [Item<T>] {
-  require start < items.size, end < items.size
-
-  if start < end { items[start + 1..end + 1] } else { items[end..start] }
+  if @find_shifted(start, end, out_of_scope) is some(edition) { fail OrderConflict { edition } }
+  @relocate(start, end)
 }
 
 // Where a move puts its item in another edition that has it, which is just past the target's place.
@@ -146,7 +108,9 @@ pub spec fn VariantList.values_after_move(
   )
 }
 
-// Whether a move would put its item at a different position of another edition.
+// Whether a move would put its item at a different position of another edition. This is
+// `would_shift`, for callers who have a move's two positions and not their slots, as
+// `moving_is_relocating` shows.
 pub spec fn VariantList.would_reorder(
   self,
   through: Configuration,

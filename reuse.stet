@@ -115,53 +115,51 @@ pub fn VariantList.reuse(
 
   end = find_nearest_slot(@items, start, gap, through.number)
 
-  // The position is at most the number of items, so it's a Size.
+  // These are the slots and the value that the claims name. The first step makes position a Size.
   proof showing_no_more(@items, through.number)
   proof finding_the_nearest_slot(self, through, position, start, gap, end)
   prove start == slot and end == new_slot
+  proof removing_seen(@items, start, source.number)
+
   holders = @items[start].editions()
-  for item in passed_by(@items, start, end) {
-    if item.find_edition(holders) is some(number) {
-      // This edition has both items, so it's one that would be reordered.
-      proof passing_shifts(self, start, end, number)
-      fail ReuseConflict { edition: @options.numbered(number) }
-    }
-  }
-
-  prove every edition: Size { not @would_shift(start, end, edition) } by {
-    passing_shifts(self, start, end, edition)
-  }
-
-  prove identical(@items[start].shown_in(source.number), [source_values[source_position]]) by {
-    removing_seen(@items, start, source.number)
-  }
-
+  if @find_shifted(start, end, holders) is some(edition) { fail ReuseConflict { edition } }
   gainers = @offered_among(scope.editions(through)).difference(holders)
-  var item = @items.remove(start)
-  item.extend_to(gainers, source.number, edit @pool)
-  spec extended = item
-  prove every edition: Size {
-    extended.is_in(edition) == (holders.has(edition) or gainers.has(edition))
+  @relocate(start, end)
+  @extend(end, gainers, source.number)
+}
+
+// Gives the item in a slot to these editions, with the value that `source` shows.
+fn VariantList.extend(edit self, slot: Size, gainers: EditionSet, source: Size) {
+  require slot < @items.size
+  proved require @items[slot].is_in(source)
+  proved require every edition: Size {
+    if gainers.has(edition) { @offers(edition) and not @items[slot].is_in(edition) }
   }
 
-  @items.insert(end, item)
-  proof relocating_an_item(old @items, @items, start, end, extended)
-  prove every edition: Size {
+  claim @has_range_of(old self) and @items.size == old @items.size
+  claim every edition: Size {
+    @presence(edition) == (old self).presence(edition)
+      .with_item_at(slot, (old @items)[slot].is_in(edition) or gainers.has(edition))
+  }
+
+  claim every edition: Size {
     identical(
       @values(edition),
       if gainers.has(edition) {
         inserted(
           (old self).values(edition),
-          (old self).position_at(start, end, edition),
-          source_values[source_position],
+          shown((old @items)[..slot], edition).size,
+          (old @items)[slot].shown_in(source)[0],
         )
       } else {
         (old self).values(edition)
       },
     )
-  } by {
-    reusing_seen(old self, @items, start, end, extended, edition)
   }
+
+  proof splitting_at_an_item(@items, slot)
+  @items[slot].extend_to(gainers, source, edit @pool)
+  proof splitting_at_an_item(@items, slot)
 }
 
 // Returns the nearest slot that the item at `start` can move to, so that an edition which lacks it
@@ -190,20 +188,4 @@ pub spec fn VariantList.nearest_slot(
   } else {
     min(slot, @slot(through, position))
   }
-}
-
-// How many of an edition's other items would come before the one in `slot`, if it had `new_slot`.
-pub spec fn VariantList.position_at(self, slot: Size, new_slot: Size, edition: Size) -> Int {
-  if slot < @items.size and new_slot < @items.size {
-    shown(@items.without(slot)[..new_slot], edition).size
-  } else {
-    0
-  }
-}
-
-// Whether an edition has the item in `slot`, and would have it at another position in `new_slot`.
-pub spec fn VariantList.would_shift(self, slot: Size, new_slot: Size, edition: Size) -> Bool {
-  slot < @items.size
-    and @items[slot].is_in(edition)
-    and @position_at(slot, new_slot, edition) != shown(@items[..slot], edition).size
 }

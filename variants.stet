@@ -18,10 +18,13 @@ part move
 part positions
 part range
 part reading
+part relocation
 part reuse
 part scope
 part vocabulary
+part proofs/move
 part proofs/range
+part proofs/relocation
 part proofs/reuse
 part proofs/variants
 

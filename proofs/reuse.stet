@@ -1,4 +1,4 @@
-// What a reuse does to each edition.
+// How a reuse's positions relate to the slots of its relocation.
 
 part of variants
 
@@ -78,52 +78,4 @@ proof fn counting_without_a_hidden_item<T: Owned>(
 proof fn passing_hidden_items<T: Owned>(items: [Item<T>], edition: Size, a: Size, b: Size) {
   require a <= b <= items.size, every at in a..b { not items[at].is_in(edition) }
   claim shown(items[..a], edition).size == shown(items[..b], edition).size
-}
-
-// An item changes its position in just those editions that have one of the items that it passes.
-proof fn passing_shifts<T: Owned>(list: VariantList<T>, start: Size, end: Size, edition: Size) {
-  require start < list.items.size, end < list.items.size
-  claim list.would_shift(start, end, edition)
-    == (list.items[start].is_in(edition)
-      and any item in passed_by(list.items, start, end) { item.is_in(edition) })
-
-  spec items = list.items
-  spec passed = passed_by(items, start, end)
-  showing_nothing(passed, edition)
-  if start < end {
-    prove identical(items.without(start)[..end], items[..start] + passed)
-  }
-}
-
-// An edition keeps its values if it has the item where it did, or still lacks it. Otherwise it's an
-// ordinary list's insert.
-proof fn reusing_seen<T: Owned>(
-  list: VariantList<T>,
-  after: [Item<T>],
-  start: Size,
-  end: Size,
-  item: Item<T>,
-  edition: Size,
-) {
-  require start < list.items.size, end < list.items.size
-  require identical(after, inserted(list.items.without(start), end, item))
-  require not list.would_shift(start, end, edition)
-  claim if identical(item.shown_in(edition), list.items[start].shown_in(edition)) {
-    identical(shown(after, edition), list.values(edition))
-  }
-
-  claim if item.is_in(edition) and not list.items[start].is_in(edition) {
-    identical(
-      shown(after, edition),
-      inserted(
-        list.values(edition),
-        list.position_at(start, end, edition),
-        item.shown_in(edition)[0],
-      ),
-    )
-  }
-
-  // The item is taken out, and put back with its new editions.
-  removing_seen(list.items, start, edition)
-  inserting_seen(list.items.without(start), end, item, edition)
 }
