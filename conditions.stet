@@ -4,7 +4,9 @@ part condition_describer, condition_parser, condition_printer
 
 import ./edition_set { EditionSet }
 
-// A condition takes a bit for each configuration, which comes to 8 KB with this many options.
+// A condition takes a bit for each configuration, which comes to 8 KB with this many options. Each
+// further option would double that. The claims on `Options.new` and `has_room_for` spell out the
+// 16, so that they check this limit and don't just follow it.
 pub const max_options = 16
 
 pub type OptionError = too_many(Size) | bad_name(Text) | repeated(Text) | unknown(Text)

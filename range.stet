@@ -120,7 +120,7 @@ pub fn VariantList.offer(edit self, condition: Condition, names: [Str]) -> Size 
 
 // Returns the edition that differs from this one in just the options that are on in `switched`.
 fn model_of(edition: Size, switched: Configuration) -> Size {
-  claim every bit in 0..16 {
+  claim every bit in 0..max_options {
     (is_on_in(result, bit) != is_on_in(edition, bit)) == is_on_in(switched.number, bit)
   }
 
@@ -199,11 +199,12 @@ pub fn VariantList.retire_option(edit self, name: Str, retirement: Retirement)
   @change_range(options, origins)
 }
 
-// Returns the number that an edition has if one more option is put in at this place.
+// Returns the number that an edition has if one more option is put in at this place. There has to
+// be room for that option, so the edition has at most `max_options - 1`.
 fn with_setting(edition: Size, bit: Size, is_on: Bool) -> Size {
-  require edition < 1 << 15, bit < 16
+  require edition < 1 << (max_options - 1), bit < max_options
   claim is_on_in(result, bit) == is_on
-  claim every other in 0..15 {
+  claim every other in 0..max_options - 1 {
     is_on_in(result, if other < bit { other } else { other + 1 }) == is_on_in(edition, other)
   }
 

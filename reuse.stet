@@ -116,7 +116,7 @@ pub fn VariantList.reuse(
   end = find_nearest_slot(@items, start, gap, through.number)
 
   // These are the slots and the value that the claims name. The first step makes position a Size.
-  proof showing_no_more(@items, through.number)
+  proof showing_at_most_all(@items, through.number)
   proof finding_the_nearest_slot(self, through, position, start, gap, end)
   prove start == slot and end == new_slot
   proof removing_seen(@items, start, source.number)

@@ -13,15 +13,15 @@
 
 pub module
 
-part edits
+part edits  // Append, insert, remove and replace.
 part move
-part positions
-part range
-part reading
-part relocation
+part positions   // Translations, and finding the slot of a position.
+part range       // Which editions are offered.
+part reading     // The calls that read an edition or the whole list.
+part relocation  // What move and reuse share.
 part reuse
 part scope
-part vocabulary
+part vocabulary  // The words that the claims share.
 part proofs/move
 part proofs/range
 part proofs/relocation
@@ -30,7 +30,7 @@ part proofs/variants
 
 import scan
 import ./carrier { Carrier }
-import ./conditions { is_on_in }
+import ./conditions { is_on_in, max_options }
 import ./edition_set { EditionSet, origin_of }
 import ./item { Item, showing_a_version, some_edition_has, values_of }
 import ./pool { Pool }

@@ -35,11 +35,15 @@ proof fn offering_one_more<T: Owned>(
 
 // So retiring an option loses no edition that has the setting which is kept.
 proof fn putting_a_setting_back(edition: Size, bit: Size, option_count: Size) {
-  require bit < option_count <= 16, edition < 1 << option_count
+  require bit < option_count <= max_options, edition < 1 << option_count
   claim 0 <= without_setting(edition, bit) < 1 << (option_count - 1) by bits
   claim with_setting(without_setting(edition, bit), bit, is_on_in(edition, bit)) == edition by bits
 }
 
 spec fn without_setting(edition: Size, bit: Size) -> Int {
-  if bit < 16 { (edition >> (bit + 1) << bit) | (edition & ((1 << bit) - 1)) } else { edition }
+  if bit < max_options {
+    (edition >> (bit + 1) << bit) | (edition & ((1 << bit) - 1))
+  } else {
+    edition
+  }
 }

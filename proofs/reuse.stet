@@ -29,9 +29,9 @@ proof fn finding_the_nearest_slot<T: Owned>(
     spec previous = list.slot(through, position - 1)
     counting_up_to_a_slot(list, through, position - 1)
     showing_one_more(items, previous, edition)
-    showing_no_fewer(items, edition, gap, previous)
-    showing_no_fewer(items, edition, end + 1, previous)
-    showing_no_fewer(items, edition, previous + 1, end)
+    counting_further(items, edition, gap, previous)
+    counting_further(items, edition, end + 1, previous)
+    counting_further(items, edition, previous + 1, end)
   }
 }
 

@@ -1,7 +1,7 @@
 // What a change to the list of all items does to each edition.
 //
-// A program that has claims proves ours again for its own type of item, and without proofs/found/.
-// So a proof that takes a long search here may fail there, and should be given more steps.
+// A program that has claims proves ours again for its own type of item, searching from scratch. So
+// a proof that takes a long search here may fail there, and should be given more steps.
 
 part of variants
 
@@ -83,21 +83,25 @@ proof fn counting_what_is_shown<T: Owned>(items: [Item<T>], end: Size, edition: 
   if end > 0 { counting_what_is_shown(items, end - 1, edition) }
 }
 
-proof fn showing_no_fewer<T: Owned>(items: [Item<T>], edition: Size, a: Size, b: Size) {
+// A later slot has at least as many of an edition's items before it as an earlier one does.
+proof fn counting_further<T: Owned>(items: [Item<T>], edition: Size, a: Size, b: Size) {
   require a <= items.size, b <= items.size
   claim if a <= b {
     shown(items[..a], edition).size <= shown(items[..b], edition).size
   }
 }
 
+// An edition shows nothing of some items just when it has none of them.
 proof fn showing_nothing<T: Owned>(items: [Item<T>], edition: Size) {
   claim (shown(items, edition).size == 0) == every item in items { not item.is_in(edition) }
 }
 
-proof fn showing_no_more<T: Owned>(items: [Item<T>], edition: Size) {
+// An edition has no more items than are stored, so each of its positions fits in a Size.
+proof fn showing_at_most_all<T: Owned>(items: [Item<T>], edition: Size) {
   claim shown(items, edition).size <= items.size
 }
 
+// Two of an edition's items have their positions in the same order as their slots.
 proof fn keeping_order<T: Owned>(items: [Item<T>], edition: Size, a: Size, b: Size) {
   require a < items.size, b < items.size, items[a].is_in(edition), items[b].is_in(edition)
   claim (a < b) == (shown(items[..a], edition).size < shown(items[..b], edition).size)
@@ -119,7 +123,7 @@ internal proof fn landing_on_an_item<T: Owned>(
   if list.is_shared(through, position, other.number) {
     spec slot = list.slot(through, position)
     splitting_at_an_item(list.items, slot)
-    showing_no_more(list.items[..slot], other.number)
+    showing_at_most_all(list.items[..slot], other.number)
     spec found = list.slot(other, list.landing(through, position, other.number))
     keeping_order(list.items, other.number, found, slot)
   }

@@ -44,6 +44,20 @@ test "items with equivalent conditions share one copy in memory" {
   }) == item_count
 }
 
+// Without this, "items with equivalent conditions share one copy in memory" would go on passing if
+// `memory_limit` no longer noticed copies.
+test "as many different conditions don't fit in that memory" {
+  sim.allow_panics(1)
+  expect tasks.isolated(limits: tasks.Limits { memory: memory_limit }, () => {
+    var list = empty_list()
+    for n in 0..item_count {
+      names_on =
+        List.filled_by(15, bit => bit).filter(bit => (n >> bit) & 1 == 1).map(bit => "o{bit + 1}")
+      list.append(0, list.options.on("o0").or_else(list.options.configuration(names_on).exactly()))
+    }
+  }) fails tasks.StopReport { reason: :memory, .. }
+}
+
 type Change = withdraw | offer | add_option | retire_option
 
 // A change needs a few MB while it runs, and a copy for each of these items would take 12 or more.
@@ -63,17 +77,4 @@ test "items still share one copy of their condition after a change of range" {
 
     list.condition_count()
   }) == 1
-}
-
-// Without this, the test above would go on passing if the limit no longer noticed copies.
-test "as many different conditions don't fit in that memory" {
-  sim.allow_panics(1)
-  expect tasks.isolated(limits: tasks.Limits { memory: memory_limit }, () => {
-    var list = empty_list()
-    for n in 0..item_count {
-      names_on =
-        List.filled_by(15, bit => bit).filter(bit => (n >> bit) & 1 == 1).map(bit => "o{bit + 1}")
-      list.append(0, list.options.on("o0").or_else(list.options.configuration(names_on).exactly()))
-    }
-  }) fails tasks.StopReport { reason: :memory, .. }
 }
