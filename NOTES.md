@@ -19,11 +19,8 @@ None.
 13. A program that uses the package can be released on a new machine, whatever its items' type. README.md gives the accepted limit on this, for a program that has claims of its own.
 
 ## Other rules
-- The edition that's being edited is always in scope.
-- A move checks its position before its target, so if both are out of range, the failure gives the position.
 - Whether a hidden item blocks a move or a reuse depends on where it's stored. With the editions [A, B] and [A, P], moving A past B in the first alone is refused if P is stored before B, and allowed if it's stored after. Moving B before A is allowed either way. With [A, P] and [B], reusing A after B is refused or allowed in the same way.
 - Values are never compared, so equal ones aren't merged. Replacing an item with the same value under `pro` and then under `not pro` leaves two entries. Removing an item and inserting its value elsewhere is always allowed, and makes a new item.
-- The editions that gain a reused item share the entry of the source's value.
 - An empty edition has one gap, at 0, which counts as its end. So an insert there goes last in the other editions in scope, and the gap translates to another edition's end, even from an edition that isn't offered.
 - An option's name is one word without parentheses, in which case matters, and can't be `and`, `or`, `not`, `always` or `never`. Naming an option twice in a configuration or an offer is the same as naming it once.
 - Any of Unicode's spaces separates a condition's words, including a no-break one, and none can be in a name.

@@ -1,4 +1,4 @@
-// The traps that README.md warns of, and that its advice for each one works.
+// The traps that README.md warns of, apart from the one about speed, and that its advice works.
 import variants { ReuseConflict }
 import ./manual { append, at, manual, reads }
 
