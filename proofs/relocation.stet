@@ -34,7 +34,6 @@ proof fn relocating_an_item<T: Owned>(before: [Item<T>], after: [Item<T>], start
   claim every edition: Size { shown(after, edition).size == shown(before, edition).size }
 
   splitting_at_an_item(before, start)
-  inserting_an_item(before.without(start), end, before[start])
 }
 
 // In an edition that has the item, it's an ordinary list's move, which may end where it began.

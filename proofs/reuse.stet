@@ -19,6 +19,8 @@ proof fn finding_the_nearest_slot<T: Owned>(
 
   spec items = list.items
   spec edition = through.number
+
+  // The edition has `position` items before the gap, and so as many before the item's new slot.
   counting_up_to_a_slot(list, through, position)
   counting_without_a_hidden_item(items, start, end, edition)
   showing_one_more(items, end, edition)
